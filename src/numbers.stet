@@ -1,0 +1,127 @@
+// The numbers that callers supply, and the exact fractions that are worked out from them.
+
+import big { Integer }
+
+// Has six decimal places. A literal or a text with more is refused, and never rounded.
+pub type Number = Decimal(6)
+
+// A rating, a factor, a demand or a margin.
+pub type Amount = Number where it >= 0
+
+// How many of a Number's smallest steps make 1.
+pub const million = 1_000_000
+
+// A fraction of any size, so a chain of products neither overflows nor loses a digit. It isn't kept
+// in lowest terms, so use `compare` to tell whether two are equal.
+pub type Exact { numerator: Integer, denominator: Integer }
+  claim @denominator.value() > 0
+
+pub spec fn Exact.top(self) -> Int { @numerator.value() }
+
+pub spec fn Exact.bottom(self) -> Int { @denominator.value() }
+
+pub fn Exact.of(number: Number) -> Exact {
+  claim result.top() == number.units and result.bottom() == million
+
+  Exact { numerator: Integer.from_int(number.units), denominator: Integer.from_int(million) }
+}
+
+pub fn Exact.of_int(whole: Int) -> Exact {
+  claim result.top() == whole and result.bottom() == 1
+
+  Exact { numerator: Integer.from_int(whole), denominator: Integer.from_int(1) }
+}
+
+pub fn Exact.times(self, other: Exact) -> Exact {
+  claim result.top() == @top() * other.top()
+  claim result.bottom() == @bottom() * other.bottom()
+
+  Exact {
+    numerator: @numerator.mul(other.numerator),
+    denominator: @denominator.mul(other.denominator),
+  }
+}
+
+pub fn Exact.minus(self, other: Exact) -> Exact {
+  claim result.top() == @top() * other.bottom() - other.top() * @bottom()
+  claim result.bottom() == @bottom() * other.bottom()
+
+  Exact {
+    numerator: @numerator.mul(other.denominator).sub(other.numerator.mul(@denominator)),
+    denominator: @denominator.mul(other.denominator),
+  }
+}
+
+// Returns this number as a percentage of `whole`, or none unless `whole` is positive.
+pub fn Exact.percent_of(self, whole: Exact) -> Exact? {
+  claim (result is none) == (whole.top() <= 0)
+  claim if result is some(percent) {
+    percent.top() == 100 * @top() * whole.bottom() and percent.bottom() == @bottom() * whole.top()
+  }
+
+  if whole.numerator.negative or whole.numerator.is_zero() { return none }
+  Exact {
+    numerator: @numerator.mul_int(100).mul(whole.denominator),
+    denominator: @denominator.mul(whole.numerator),
+  }
+}
+
+// Returns this number increased by a percentage.
+pub fn Exact.plus_percent(self, percent: Number) -> Exact {
+  claim result.top() == @top() * (100 * million + percent.units)
+  claim result.bottom() == @bottom() * 100 * million
+
+  Exact {
+    numerator: @numerator.mul(Integer.from_int(percent.units).add_int(100 * million)),
+    denominator: @denominator.mul_int(100 * million),
+  }
+}
+
+// Returns -1, 0 or 1, as this number is less than, equal to or greater than `other`.
+pub fn Exact.compare(self, other: Exact) -> Int {
+  claim -1 <= result <= 1
+  claim (result < 0) == (@top() * other.bottom() < other.top() * @bottom())
+  claim (result > 0) == (@top() * other.bottom() > other.top() * @bottom())
+
+  @numerator.mul(other.denominator).compare(other.numerator.mul(@denominator))
+}
+
+// A decimal of any size, which prints with all its places. Its value is `steps` / 10^`places`.
+pub data Rounded { steps: Integer, places: Places }
+
+pub type Places = u8
+
+// Returns the greatest decimal with this many places that isn't above the number.
+pub fn Exact.round_down(self, places: Places) -> Rounded {
+  spec scaled = @top() * big.power(10, places)
+
+  claim result.places == places
+  claim result.steps.value() * @bottom() <= scaled < (result.steps.value() + 1) * @bottom()
+
+  @round(places, :floor)
+}
+
+// Returns the least decimal with this many places that isn't below the number.
+pub fn Exact.round_up(self, places: Places) -> Rounded {
+  spec scaled = @top() * big.power(10, places)
+
+  claim result.places == places
+  claim (result.steps.value() - 1) * @bottom() < scaled <= result.steps.value() * @bottom()
+
+  @round(places, :ceiling)
+}
+
+fn Exact.round(self, places: Places, rounding: Round) -> Rounded {
+  scaled = @numerator.mul(Integer.from_int(10).pow(places))
+  steps = scaled.div_rounded(@denominator, rounding) else panic("a denominator is positive")
+  Rounded { steps, places }
+}
+
+Rounded is Shown {
+  fn text(self) -> Text {
+    sign = if @steps.negative { "-" } else { "" }
+    digits = @steps.magnitude.decimal().pad_start(Int(@places) + 1, '0')
+    if @places == 0 { return "{sign}{digits}" }
+    "{sign}{digits.first_bytes(digits.size - @places)}.{digits.last_bytes(@places)}"
+  }
+}
