@@ -3,10 +3,21 @@
 
 pub module
 
+import ./src/catalog
 import ./src/numbers
+import ./src/tables
 
 pub type Number = numbers.Number
 pub type Amount = numbers.Amount
 pub type Exact = numbers.Exact
 pub type Rounded = numbers.Rounded
 pub type Places = numbers.Places
+
+pub type CatalogSize = catalog.CatalogSize
+pub type Value = catalog.Value
+pub type Units = catalog.Units
+
+pub type Table = tables.Table
+pub type Column = tables.Column
+pub type Row = tables.Row
+pub type Cell = tables.Cell

@@ -1,0 +1,150 @@
+// Correction tables, and how a factor is looked up in one.
+
+import ./catalog { CatalogSize, Units, Value }
+import ./numbers { Amount, Number, million }
+
+// What one column of a table depends on.
+pub type Column =
+  | condition(Text)
+  | property(Text)  // One of the size's properties.
+  | size_name
+  | units             // The number of units in parallel.
+  | units_plus(Text)  // That number plus a condition, such as the cables already in a tray.
+
+// The values that a row covers in one column. A label never fits a cell for numbers, nor a number a
+// cell for labels.
+pub type Cell =
+  | anything  // Even a value that wasn't given.
+  | label(Text)
+  | exactly(Number)
+  | at_most(Number)
+  | at_least(Number)
+  | below(Number)
+  | above(Number)
+  | between(Number, Number)      // Includes both ends.
+  | above_up_to(Number, Number)  // Includes only the upper end.
+  | from_below(Number, Number)   // Includes only the lower end.
+
+// Has one cell for each of its table's columns.
+pub data Row { cells: List<Cell>, factor: Amount }
+
+// Multiplies each rating that's named in `corrects` by the factor of the row that applies.
+pub data Table { name: Text, corrects: List<Text>, columns: List<Column>, rows: List<Row> }
+
+// Everything that a table can depend on.
+internal data Situation { conditions: read Map<Text, Value>, size: read CatalogSize, units: Units }
+
+// A column's value in one situation. A sum can be too large for a Number, so it's in millionths.
+type Reading = millionths(i128) | label(Str) | missing
+
+fn Situation.reading(self, column: Column) -> Reading {
+  match column {
+    :condition(name) => reading_of(@conditions, name)
+    :property(name) => reading_of(@size.properties, name)
+    :size_name => :label(@size.name)
+    :units => :millionths(i128(@units) * million)
+    :units_plus(name) => match reading_of(@conditions, name) {
+      :millionths(others) => :millionths(i128(@units) * million + others)
+      :label(text) => :label(text)
+      :missing => :missing
+    }
+  }
+}
+
+fn reading_of(values: Map<Text, Value>, name: Str) -> Reading {
+  value = values.get(name) else return :missing
+  match value {
+    :number(number) => :millionths(number.units)
+    :label(text) => :label(text)
+  }
+}
+
+// Returns none if there's no telling, because the value is missing or of the wrong kind.
+fn Cell.covers(self, reading: Reading) -> Bool? {
+  match (self, reading) {
+    (:anything, _) => true
+    (:label(wanted), :label(text)) => wanted == text
+    (:exactly(only), :millionths(n)) => n == only.units
+    (:at_most(high), :millionths(n)) => n <= high.units
+    (:at_least(low), :millionths(n)) => n >= low.units
+    (:below(high), :millionths(n)) => n < high.units
+    (:above(low), :millionths(n)) => n > low.units
+    (:between(low, high), :millionths(n)) => low.units <= n <= high.units
+    (:above_up_to(low, high), :millionths(n)) => low.units < n <= high.units
+    (:from_below(low, high), :millionths(n)) => low.units <= n < high.units
+    else => none
+  }
+}
+
+// Whether each of a row's cells is known to cover the situation.
+internal spec fn Table.applies(self, row: Row, situation: Situation) -> Bool {
+  row.cells.size == @columns.size
+    and every at, cell in row.cells { cell.covers(situation.reading(@columns[at])) == true }
+}
+
+// Whether one of a row's cells is known not to cover the situation.
+internal spec fn Table.excludes(self, row: Row, situation: Situation) -> Bool {
+  row.cells.size == @columns.size
+    and any at, cell in row.cells { cell.covers(situation.reading(@columns[at])) == false }
+}
+
+// Whether it's known of every row if it applies.
+internal spec fn Table.is_decided(self, situation: Situation) -> Bool {
+  every row in @rows { @applies(row, situation) or @excludes(row, situation) }
+}
+
+// Whether the situation is known to be inside the table.
+internal spec fn Table.has_factor(self, situation: Situation) -> Bool {
+  @is_decided(situation) and any row in @rows { @applies(row, situation) }
+}
+
+// The lowest factor of the rows that apply, in millionths.
+internal spec fn Table.factor(self, situation: Situation) -> Int {
+  @rows.filter(row => @applies(row, situation)).map(row => row.factor.units).min() else 0
+}
+
+internal type Lookup = factor(Amount) | outside | undecided
+
+// If several rows apply, the lowest factor counts, so the order of the rows doesn't matter. For the
+// same reason, a row that might apply can't be ignored even if another one does.
+internal fn Table.look_up(self, situation: Situation) -> Lookup {
+  claim (result is :factor(_)) == @has_factor(situation)
+  claim (result is :undecided) == not @is_decided(situation)
+  claim if result is :factor(factor) { factor.units == @factor(situation) }
+
+  readings = @columns.map(column => situation.reading(column))
+  var lowest: Amount? = none
+  for at, row in @rows {
+    invariant every done in @rows[..at] { @applies(done, situation) or @excludes(done, situation) }
+    invariant every done in @rows[..at] {
+      if @applies(done, situation) { lowest is some(factor) and factor <= done.factor }
+    }
+
+    invariant if lowest is some(factor) {
+      any done in @rows[..at] { @applies(done, situation) and done.factor == factor }
+    }
+
+    applies = row.covers(readings) else return :undecided
+    if applies { lowest = min(lowest else row.factor, row.factor) }
+  }
+
+  :factor(lowest else return :outside)
+}
+
+// Returns none if there's no telling.
+fn Row.covers(self, readings: [Reading]) -> Bool? {
+  require @cells.size == readings.size
+  claim (result == true) == every at, cell in @cells { cell.covers(readings[at]) == true }
+  claim (result == false) == any at, cell in @cells { cell.covers(readings[at]) == false }
+
+  var is_known = true
+  for at, cell in @cells {
+    match cell.covers(readings[at]) {
+      some(true) => {}
+      some(false) => return false
+      none => is_known = false
+    }
+  }
+
+  if is_known { true } else { none }
+}

@@ -1,0 +1,83 @@
+fn Table.at(self, conditions: [(Text, Value)], units: Units = 1) -> Lookup {
+  size = CatalogSize {
+    name: "M",
+    ratings: Map(),
+    properties: Map.of_pairs([("area", :number(16))]),
+  }
+
+  @look_up(Situation { conditions: Map.of_pairs(conditions), size, units })
+}
+
+fn table_of(take columns: List<Column>, take rows: List<Row>) -> Table {
+  Table { name: "test", corrects: ["current"], columns, rows }
+}
+
+// Returns a letter for each of five numbers around 10 and 20, which is x if the cell covers it.
+fn covered(cell: Cell) -> Text {
+  heat = table_of([:condition("heat")], [Row { cells: [cell], factor: 1 }])
+  probes: List<Number> = [9.999999, 10, 10.000001, 20, 20.000001]
+  probes.map(n => if heat.at([("heat", :number(n))]) is :outside { "-" } else { "x" }).join("")
+}
+
+test "each kind of cell includes just the ends that it says" {
+  expect covered(:anything) == "xxxxx"
+  expect covered(:exactly(10)) == "-x---"
+  expect covered(:at_most(10)) == "xx---"
+  expect covered(:at_least(10)) == "-xxxx"
+  expect covered(:below(10)) == "x----"
+  expect covered(:above(10)) == "--xxx"
+  expect covered(:between(10, 20)) == "-xxx-"
+  expect covered(:above_up_to(10, 20)) == "--xx-"
+  expect covered(:from_below(10, 20)) == "-xx--"
+}
+
+test "a gap between rows is outside the table, and where they overlap the lower factor counts" {
+  var heat = table_of(
+    [:condition("heat")],
+    [
+      Row { cells: [:between(-10, 30)], factor: 1.1 },
+      Row { cells: [:between(31, 40)], factor: 0.9 },
+      Row { cells: [:between(40, 50)], factor: 0.7 },
+    ],
+  )
+  if each(false, true) { heat.rows.reverse() }
+
+  expect heat.at([("heat", :number(-10))]) == :factor(1.1)
+  expect heat.at([("heat", :number(40))]) == :factor(0.7)
+  expect heat.at([("heat", :number(each(-11, 30.5, 51)))]) == :outside
+}
+
+test "a table can depend on the size and on the number of units" {
+  crowding = table_of(
+    [:size_name, :property("area"), :units, :units_plus("others")],
+    [
+      Row { cells: [:label("M"), :exactly(16), :exactly(2), :exactly(5)], factor: 0.6 },
+      Row { cells: [:label("L"), :anything, :anything, :anything], factor: 0.5 },
+    ],
+  )
+
+  expect crowding.at([("others", :number(3))], 2) == :factor(0.6)
+  expect crowding.at([("others", :number(2))], 3) == :outside
+  expect crowding.at([("others", :number(9_000_000_000_000))], Int.max_value()) == :outside
+  expect crowding.at([], 2) == :undecided
+}
+
+test "a condition is needed only where a row might turn on it" {
+  soil = table_of(
+    [:condition("laid"), :condition("soil")],
+    [
+      Row { cells: [:label("in air"), :anything], factor: 1 },
+      Row { cells: [:label("buried"), :anything], factor: 0.9 },
+      Row { cells: [:label("buried"), :above(2.5)], factor: 0.8 },
+    ],
+  )
+
+  expect soil.at([("laid", :label("in air"))]) == :factor(1)
+  expect soil.at([("laid", :label("buried")), ("soil", :number(3))]) == :factor(0.8)
+  expect soil.at([("laid", :label("buried"))]) == :undecided
+  expect soil.at([("laid", :label("buried")), ("soil", :label("3"))]) == :undecided
+  expect soil.at([("laid", :label("burried"))]) == :outside
+}
+
+expect table_of([], []).at([]) == :outside
+expect table_of([], [Row { cells: [], factor: 0.8 }]).at([]) == :factor(0.8)
