@@ -4,6 +4,7 @@
 pub module
 
 import ./src/catalog
+import ./src/checks
 import ./src/numbers
 import ./src/tables
 
@@ -21,3 +22,11 @@ pub type Table = tables.Table
 pub type Column = tables.Column
 pub type Row = tables.Row
 pub type Cell = tables.Cell
+
+pub type Demand = checks.Demand
+pub type Load = checks.Load
+pub type Check = checks.Check
+pub type Outcome = checks.Outcome
+pub type Rating = checks.Rating
+pub type Correction = checks.Correction
+pub type Fault = checks.Fault

@@ -1,5 +1,6 @@
 // Correction tables, and how a factor is looked up in one.
 
+import decimal
 import ./catalog { CatalogSize, Units, Value }
 import ./numbers { Amount, Number, million }
 
@@ -147,4 +148,28 @@ fn Row.covers(self, readings: [Reading]) -> Bool? {
   }
 
   if is_known { true } else { none }
+}
+
+// Describes what the table is asked in a situation, as in `ambient = 65, insulation = "PVC"`.
+internal fn Table.inputs(self, situation: Situation) -> Text {
+  @columns.map(column => "{column} {situation.reading(column).description()}").join(", ")
+}
+
+fn Reading.description(self) -> Text {
+  match self {
+    :millionths(number) => "= {decimal.text(number, 6).without_trailing_zeros()}"
+    :label(text) => "= \"{text}\""
+    :missing => "is missing"
+  }
+}
+
+Column is Shown {
+  fn text(self) -> Text {
+    match self {
+      :condition(name) | :property(name) => name
+      :size_name => "size"
+      :units => "units"
+      :units_plus(name) => "units + {name}"
+    }
+  }
 }

@@ -1,0 +1,150 @@
+// Checks one demand against one option: a size, and a number of units of it.
+
+import ./numbers { Amount, Exact, million }
+import ./tables { Situation, Table }
+
+// Whether units in parallel add up, as pumps do for flow, or not, as for pressure.
+pub type Load = on_each_unit | shared
+
+pub data Demand {
+  name: Text,
+  // The name of the rating that has to cover it.
+  rating: Text,
+  amount: Amount,
+  // With 25, the corrected rating has to be at least 1.25 times the amount.
+  margin_percent: Amount = 0,
+  load: Load = :on_each_unit,
+}
+
+// How one demand fares with one option. `required` is its amount with its margin.
+pub data Check { demand: Text, required: Exact, outcome: Outcome }
+
+pub type Outcome = rated(Rating) | disqualified(Fault)
+
+pub data Rating {
+  // One unit's rating in the catalog.
+  nominal: Amount,
+  // In the order of the tables.
+  corrections: List<Correction>,
+  // One unit's rating after those corrections.
+  corrected: Exact,
+  // What's set against the demand. For a shared load, that's the total of all the units.
+  capacity: Exact,
+}
+
+pub data Correction { table: Text, factor: Amount }
+
+// Why a size has no corrected rating. `inputs` lists what was looked up, as in "ambient = 65".
+pub type Fault =
+  | no_rating(Text)
+  | outside_table(table: Text, inputs: Text)
+  // A value that the table needs is missing, or is a label in place of a number or the reverse.
+  | unusable_input(table: Text, inputs: Text)
+
+// A fraction in a claim. Its bottom is always positive.
+internal spec data Fraction { top: Int, bottom: Int }
+
+spec fn is_exactly(number: Exact, fraction: Fraction) -> Bool {
+  number.top() == fraction.top and number.bottom() == fraction.bottom
+}
+
+// Whether the size has the rating, and the situation is inside every table that corrects it.
+internal spec fn can_be_rated(rating: Str, tables: [Table], situation: Situation) -> Bool {
+  situation.size.ratings.has(rating) and every table in tables {
+    if table.corrects.has(rating) { table.has_factor(situation) }
+  }
+}
+
+// The size's rating, times the factor of every table that corrects it.
+spec fn corrected_rating(rating: Str, tables: [Table], situation: Situation) -> Fraction {
+  last = tables.last()
+    else return Fraction { top: situation.size.ratings.get(rating)?.units else 0, bottom: million }
+
+  before = corrected_rating(rating, tables[..tables.size - 1], situation)
+  if not last.corrects.has(rating) { return before }
+  Fraction { top: before.top * last.factor(situation), bottom: before.bottom * million }
+}
+
+spec fn Demand.capacity(self, tables: [Table], situation: Situation) -> Fraction {
+  one = corrected_rating(@rating, tables, situation)
+  if @load is :shared {
+    Fraction { top: one.top * situation.units, bottom: one.bottom }
+  } else {
+    one
+  }
+}
+
+spec fn Demand.required(self) -> Fraction {
+  Fraction {
+    top: @amount.units * (100 * million + @margin_percent.units),
+    bottom: million * 100 * million,
+  }
+}
+
+// What it means to meet a demand, in integers of unlimited size.
+internal spec fn Demand.is_met(self, tables: [Table], situation: Situation) -> Bool {
+  capacity = @capacity(tables, situation)
+  can_be_rated(@rating, tables, situation)
+    and capacity.top * @required().bottom >= @required().top * capacity.bottom
+}
+
+// Whether a check's name and numbers are the right ones for this demand and situation.
+internal spec fn Check.is_right(
+  self,
+  demand: Demand,
+  tables: [Table],
+  situation: Situation,
+) -> Bool {
+  @demand == demand.name and is_exactly(@required, demand.required()) and match @outcome {
+    :rated(rating) => can_be_rated(demand.rating, tables, situation)
+      and is_exactly(rating.corrected, corrected_rating(demand.rating, tables, situation))
+      and is_exactly(rating.capacity, demand.capacity(tables, situation))
+    :disqualified(_) => not can_be_rated(demand.rating, tables, situation)
+  }
+}
+
+internal fn Demand.check(self, tables: [Table], situation: Situation) -> Check {
+  claim result.is_right(self, tables, situation)
+  claim result.passes() == @is_met(tables, situation)
+
+  required = Exact.of(@amount).plus_percent(@margin_percent)
+  Check { demand: @name, required, outcome: @rate(tables, situation) }
+}
+
+fn Demand.rate(self, tables: [Table], situation: Situation) -> Outcome {
+  claim (result is :rated(_)) == can_be_rated(@rating, tables, situation)
+  claim if result is :rated(rating) {
+    is_exactly(rating.corrected, corrected_rating(@rating, tables, situation))
+      and is_exactly(rating.capacity, @capacity(tables, situation))
+  }
+
+  nominal = situation.size.ratings.get(@rating) else return :disqualified(:no_rating(@rating))
+  var corrections = List<Correction>(), corrected = Exact.of(nominal)
+  for at, table in tables {
+    invariant can_be_rated(@rating, tables[..at], situation)
+    invariant is_exactly(corrected, corrected_rating(@rating, tables[..at], situation))
+
+    if not table.corrects.has(@rating) { continue }
+    factor = match table.look_up(situation) {
+      :factor(found) => found
+      :outside => return :disqualified(:outside_table(table.name, table.inputs(situation)))
+      :undecided => return :disqualified(:unusable_input(table.name, table.inputs(situation)))
+    }
+
+    corrections.push(Correction { table: table.name, factor })
+    corrected = corrected.times(Exact.of(factor))
+  }
+
+  sharing_units = match @load {
+    :on_each_unit => 1
+    :shared => situation.units
+  }
+
+  capacity = corrected.times(Exact.of_int(sharing_units))
+  :rated(Rating { nominal, corrections, corrected, capacity })
+}
+
+// A capacity that's exactly what's required passes.
+pub fn Check.passes(self) -> Bool {
+  @outcome is :rated(rating) and rating.capacity.compare(@required) >= 0
+}
