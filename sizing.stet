@@ -7,6 +7,7 @@ import ./src/catalog
 import ./src/checks
 import ./src/numbers
 import ./src/tables
+import ./src/trials
 
 pub type Number = numbers.Number
 pub type Amount = numbers.Amount
@@ -30,3 +31,4 @@ pub type Outcome = checks.Outcome
 pub type Rating = checks.Rating
 pub type Correction = checks.Correction
 pub type Fault = checks.Fault
+pub type Trial = trials.Trial

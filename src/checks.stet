@@ -106,6 +106,7 @@ internal spec fn Check.is_right(
 internal fn Demand.check(self, tables: [Table], situation: Situation) -> Check {
   claim result.is_right(self, tables, situation)
   claim result.passes() == @is_met(tables, situation)
+  claim if result.outcome is :rated(_) and result.required.top() <= 0 { result.passes() }
 
   required = Exact.of(@amount).plus_percent(@margin_percent)
   Check { demand: @name, required, outcome: @rate(tables, situation) }
@@ -113,6 +114,7 @@ internal fn Demand.check(self, tables: [Table], situation: Situation) -> Check {
 
 fn Demand.rate(self, tables: [Table], situation: Situation) -> Outcome {
   claim (result is :rated(_)) == can_be_rated(@rating, tables, situation)
+  claim if result is :rated(rating) { rating.capacity.top() >= 0 }
   claim if result is :rated(rating) {
     is_exactly(rating.corrected, corrected_rating(@rating, tables, situation))
       and is_exactly(rating.capacity, @capacity(tables, situation))
@@ -121,7 +123,7 @@ fn Demand.rate(self, tables: [Table], situation: Situation) -> Outcome {
   nominal = situation.size.ratings.get(@rating) else return :disqualified(:no_rating(@rating))
   var corrections = List<Correction>(), corrected = Exact.of(nominal)
   for at, table in tables {
-    invariant can_be_rated(@rating, tables[..at], situation)
+    invariant can_be_rated(@rating, tables[..at], situation) and corrected.top() >= 0
     invariant is_exactly(corrected, corrected_rating(@rating, tables[..at], situation))
 
     if not table.corrects.has(@rating) { continue }
@@ -147,4 +149,26 @@ fn Demand.rate(self, tables: [Table], situation: Situation) -> Outcome {
 // A capacity that's exactly what's required passes.
 pub fn Check.passes(self) -> Bool {
   @outcome is :rated(rating) and rating.capacity.compare(@required) >= 0
+}
+
+// Returns the capacity minus what's required, which is negative if the check fails. Returns none if
+// the size was disqualified.
+pub fn Check.spare(self) -> Exact? {
+  :rated(rating) = @outcome else return none
+  rating.capacity.minus(@required)
+}
+
+// Returns what's spare as a percentage of what's required, so it's on top of the margin. Returns
+// none if the size was disqualified, or if nothing is required.
+pub fn Check.headroom_percent(self) -> Exact? {
+  claim (result is not none) == (@outcome is :rated(_) and @required.top() > 0)
+  claim if result is some(headroom) { (headroom.top() >= 0) == @passes() }
+
+  // That is, headroom = 100 * (capacity / required - 1).
+  claim if result is some(headroom) and @outcome is :rated(rating) {
+    (headroom.top() + 100 * headroom.bottom()) * rating.capacity.bottom() * @required.top()
+      == 100 * rating.capacity.top() * @required.bottom() * headroom.bottom()
+  }
+
+  (try @spare()).percent_of(@required)
 }

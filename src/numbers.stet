@@ -20,6 +20,10 @@ pub spec fn Exact.top(self) -> Int { @numerator.value() }
 
 pub spec fn Exact.bottom(self) -> Int { @denominator.value() }
 
+internal spec fn Exact.is_below(self, other: Exact) -> Bool {
+  @top() * other.bottom() < other.top() * @bottom()
+}
+
 pub fn Exact.of(number: Number) -> Exact {
   claim result.top() == number.units and result.bottom() == million
 
@@ -80,8 +84,8 @@ pub fn Exact.plus_percent(self, percent: Number) -> Exact {
 // Returns -1, 0 or 1, as this number is less than, equal to or greater than `other`.
 pub fn Exact.compare(self, other: Exact) -> Int {
   claim -1 <= result <= 1
-  claim (result < 0) == (@top() * other.bottom() < other.top() * @bottom())
-  claim (result > 0) == (@top() * other.bottom() > other.top() * @bottom())
+  claim (result < 0) == @is_below(other)
+  claim (result > 0) == other.is_below(self)
 
   @numerator.mul(other.denominator).compare(other.numerator.mul(@denominator))
 }

@@ -1,0 +1,118 @@
+// Checks every demand against one option, and finds the one that governs.
+
+import ./catalog { Units }
+import ./checks { Check, Demand }
+import ./numbers { Exact }
+import ./tables { Situation, Table }
+
+// How one option fared.
+pub type Trial {
+  pub readonly size: Text,
+  pub readonly units: Units,
+  // One for each demand, in the same order.
+  pub readonly checks: List<Check>,
+  governing_at: Size,
+}
+  claim @governing_at < @checks.size
+
+// Returns the check that decides the matter. That's the first one that disqualified the size, or
+// else the first with the least headroom. So if the option was rejected, this is a check it failed.
+pub fn Trial.governing(self) -> read Check { @checks[@governing_at] }
+
+pub fn Trial.is_adequate(self) -> Bool { @checks.all(check => check.passes()) }
+
+// Whether a trial tells the truth about these demands in this situation.
+internal spec fn Trial.is_right(
+  self,
+  demands: [Demand],
+  tables: [Table],
+  situation: Situation,
+) -> Bool {
+  @size == situation.size.name
+    and @units == situation.units
+    and @checks.size == demands.size
+    and (every at, demand in demands { @checks[at].is_right(demand, tables, situation) })
+    and (@is_adequate() or not demands[@governing_at].is_met(tables, situation))
+}
+
+internal fn Trial.run(demands: [Demand], tables: [Table], situation: Situation) -> Trial {
+  require not demands.is_empty()
+  claim result.is_right(demands, tables, situation)
+  claim result.is_adequate() == every demand in demands { demand.is_met(tables, situation) }
+
+  // Unless the size was disqualified, no demand has less headroom than the governing one.
+  claim every check in result.checks {
+    if result.governing().outcome is :rated(_) and check.headroom_percent() is some(other) {
+      result.governing().headroom_percent() is some(least) and not other.is_below(least)
+    }
+  }
+
+  checks = demands.map(demand => demand.check(tables, situation))
+  slacks = checks.map(check => slack(check))
+  governing_at = find_least(slacks)
+  prove every at, check in checks {
+    check.passes() == demands[at].is_met(tables, situation)
+      and check.passes() == slacks[at].is_enough()
+  }
+
+  prove every other in slacks {
+    if slacks[governing_at].is_enough() { other.is_enough() }
+  }
+
+  Trial { size: situation.size.name, units: situation.units, checks, governing_at }
+}
+
+// How much room a check leaves. The cases are in order, from the least to the most.
+type Slack = disqualified | percent(Exact) | unlimited
+
+spec fn Slack.is_enough(self) -> Bool {
+  self is :unlimited or (self is :percent(percent) and percent.top() >= 0)
+}
+
+spec fn Slack.is_below(self, other: Slack) -> Bool {
+  if self is :percent(own) and other is :percent(others) { return own.is_below(others) }
+  (self is :disqualified and other is not :disqualified)
+    or (self is not :unlimited and other is :unlimited)
+}
+
+fn slack(check: Check) -> Slack {
+  if check.outcome is :disqualified(_) { return :disqualified }
+  :percent(check.headroom_percent() else return :unlimited)
+}
+
+fn Slack.is_less(self, other: Slack) -> Bool {
+  claim result == @is_below(other)
+
+  match (self, other) {
+    (_, :disqualified) | (:unlimited, _) => false
+    (:disqualified, _) | (_, :unlimited) => true
+    (:percent(own), :percent(others)) => own.compare(others) < 0
+  }
+}
+
+// Returns the position of the least, or of the first of those that tie.
+fn find_least(slacks: [Slack]) -> Size {
+  require not slacks.is_empty()
+  claim result < slacks.size
+  claim every other in slacks { not other.is_below(slacks[result]) }
+
+  var least: Size = 0
+  for at, candidate in slacks {
+    invariant least < slacks.size
+    invariant every done in slacks[..at] { not done.is_below(slacks[least]) }
+
+    if candidate.is_less(slacks[least]) {
+      prove every done in slacks[..at] { not done.is_below(candidate) } by {
+        below_is_transitive(done, candidate, slacks[least])
+      }
+
+      least = at
+    }
+  }
+
+  least
+}
+
+proof fn below_is_transitive(a: Slack, b: Slack, c: Slack) {
+  claim if a.is_below(b) and b.is_below(c) { a.is_below(c) }
+}
