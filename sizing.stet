@@ -6,6 +6,7 @@ pub module
 import ./src/catalog
 import ./src/checks
 import ./src/numbers
+import ./src/requests
 import ./src/tables
 import ./src/trials
 
@@ -32,3 +33,6 @@ pub type Rating = checks.Rating
 pub type Correction = checks.Correction
 pub type Fault = checks.Fault
 pub type Trial = trials.Trial
+
+pub type Request = requests.Request
+pub type BadRequest = requests.BadRequest

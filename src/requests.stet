@@ -1,0 +1,113 @@
+// What a caller asks for, and the mistakes in it that are refused before any size is tried.
+
+import ./catalog { CatalogSize, Value }
+import ./checks { Demand }
+import ./tables { Cell, Table }
+
+pub data Request {
+  // From the smallest to the largest.
+  catalog: List<CatalogSize>,
+  tables: List<Table> = [],
+  conditions: Map<Text, Value> = Map(),
+  demands: List<Demand>,
+}
+
+// Rows are numbered from 1.
+pub type BadRequest =
+  // Any size would do, and no demand would govern.
+  | no_demands
+  // An answer goes by names, so it would be ambiguous.
+  | repeated_size(Text)
+  | repeated_demand(Text)
+  | repeated_table(Text)
+  // A rating that was left out or misspelled would go uncorrected.
+  | corrects_nothing(table: Text)
+  | unknown_rating(table: Text, rating: Text)
+  | wrong_cell_count(table: Text, row: Int)
+  // The row could never apply, so a kinder one might count in its place.
+  | empty_range(table: Text, row: Int)
+
+BadRequest is Shown {
+  fn text(self) -> Text {
+    match self {
+      :no_demands => "there are no demands"
+      :repeated_size(name) => "two sizes are named \"{name}\""
+      :repeated_demand(name) => "two demands are named \"{name}\""
+      :repeated_table(name) => "two tables are named \"{name}\""
+      :corrects_nothing(table) => "table \"{table}\" corrects no rating"
+      :unknown_rating(table, rating) => "table \"{table}\" corrects \"{rating}\", which no size has"
+      :wrong_cell_count(table, row) => "row {row} of table \"{table}\" needs one cell per column"
+      :empty_range(table, row) => "row {row} of table \"{table}\" has a range with nothing in it"
+    }
+  }
+}
+
+internal spec fn Request.is_valid(self) -> Bool {
+  not @demands.is_empty()
+    and are_distinct(@catalog.map(size => size.name))
+    and are_distinct(@demands.map(demand => demand.name))
+    and are_distinct(@tables.map(table => table.name))
+    and every table in @tables { is_valid_table(table, @catalog) }
+}
+
+spec fn are_distinct(names: [Text]) -> Bool {
+  every at, name in names { not names[..at].has(name) }
+}
+
+spec fn is_valid_table(table: Table, catalog: [CatalogSize]) -> Bool {
+  not table.corrects.is_empty()
+    and (every rating in table.corrects {
+      catalog.is_empty() or any size in catalog { size.ratings.has(rating) }
+    })
+    and every row in table.rows {
+      row.cells.size == table.columns.size and not row.cells.any(cell => is_empty_range(cell))
+    }
+}
+
+internal fn Request.validate(self) fails BadRequest {
+  claim succeeds == @is_valid()
+
+  if @demands.is_empty() { fail :no_demands }
+  if first_repeat(@catalog.map(size => size.name)) is some(name) { fail :repeated_size(name) }
+  if first_repeat(@demands.map(demand => demand.name)) is some(name) { fail :repeated_demand(name) }
+  if first_repeat(@tables.map(table => table.name)) is some(name) { fail :repeated_table(name) }
+  for table in @tables { validate_table(table, @catalog) }
+}
+
+fn first_repeat(names: [Text]) -> Text? {
+  claim (result is none) == are_distinct(names)
+
+  var seen = Set<Text>()
+  for name in names {
+    if not seen.add(name) { return name }
+  }
+
+  none
+}
+
+fn validate_table(table: Table, catalog: [CatalogSize]) fails BadRequest {
+  claim succeeds == is_valid_table(table, catalog)
+
+  if table.corrects.is_empty() { fail :corrects_nothing(table.name) }
+
+  // A catalog that was filtered down to nothing has no answer, but isn't a mistake.
+  for rating in table.corrects {
+    if not catalog.is_empty() and not catalog.any(size => size.ratings.has(rating)) {
+      fail :unknown_rating(table.name, rating)
+    }
+  }
+
+  for at, row in table.rows {
+    if row.cells.size != table.columns.size { fail :wrong_cell_count(table.name, at + 1) }
+    if row.cells.any(cell => is_empty_range(cell)) { fail :empty_range(table.name, at + 1) }
+  }
+}
+
+fn is_empty_range(cell: Cell) -> Bool {
+  match cell {
+    :between(low, high) => low > high
+    :above_up_to(low, high) | :from_below(low, high) => low >= high
+    :anything | :label(_) | :exactly(_) | :at_most(_) | :at_least(_) | :below(_) | :above(_) =>
+      false
+  }
+}
