@@ -7,6 +7,7 @@ import ./src/catalog
 import ./src/checks
 import ./src/numbers
 import ./src/requests
+import ./src/search
 import ./src/tables
 import ./src/trials
 
@@ -36,3 +37,8 @@ pub type Trial = trials.Trial
 
 pub type Request = requests.Request
 pub type BadRequest = requests.BadRequest
+pub type Selection = search.Selection
+
+// Returns the first option that meets every demand, along with each one that was rejected before
+// it. Finding no adequate option is an answer, and not a failure.
+pub fn select(request: Request) -> Selection fails BadRequest { search.first_adequate(request) }

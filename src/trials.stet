@@ -8,6 +8,8 @@ import ./tables { Situation, Table }
 // How one option fared.
 pub type Trial {
   pub readonly size: Text,
+  // The size's index in the catalog.
+  pub readonly position: Size,
   pub readonly units: Units,
   // One for each demand, in the same order.
   pub readonly checks: List<Check>,
@@ -35,9 +37,14 @@ internal spec fn Trial.is_right(
     and (@is_adequate() or not demands[@governing_at].is_met(tables, situation))
 }
 
-internal fn Trial.run(demands: [Demand], tables: [Table], situation: Situation) -> Trial {
+internal fn Trial.run(
+  demands: [Demand],
+  tables: [Table],
+  situation: Situation,
+  position: Size,
+) -> Trial {
   require not demands.is_empty()
-  claim result.is_right(demands, tables, situation)
+  claim result.is_right(demands, tables, situation) and result.position == position
   claim result.is_adequate() == every demand in demands { demand.is_met(tables, situation) }
 
   // Unless the size was disqualified, no demand has less headroom than the governing one.
@@ -59,7 +66,7 @@ internal fn Trial.run(demands: [Demand], tables: [Table], situation: Situation) 
     if slacks[governing_at].is_enough() { other.is_enough() }
   }
 
-  Trial { size: situation.size.name, units: situation.units, checks, governing_at }
+  Trial { size: situation.size.name, position, units: situation.units, checks, governing_at }
 }
 
 // How much room a check leaves. The cases are in order, from the least to the most.

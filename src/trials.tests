@@ -6,7 +6,7 @@ fn trial_of(amounts: [(Str, Amount)]) -> Trial {
   size = CatalogSize { name: "P1", ratings: Map.of_pairs([("flow", 1000), ("head", 30)]) }
   var demands = List<Demand>()
   for at, (rating, amount) in amounts { demands.push(Demand { name: "{at}", rating, amount }) }
-  Trial.run(demands, [], Situation { conditions: Map(), size, units: 1 })
+  Trial.run(demands, [], Situation { conditions: Map(), size, units: 1 }, 0)
 }
 
 test "the least headroom governs, as a share of what's required" {

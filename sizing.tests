@@ -1,0 +1,54 @@
+fn shelf(name: Str, load: Amount, width: Amount) -> CatalogSize {
+  CatalogSize { name, ratings: Map.of_pairs([("load", load), ("width", width)]) }
+}
+
+fn shelves_for(load: Amount, width: Amount) -> Request {
+  Request {
+    catalog: [shelf("S", 40, 60), shelf("M", 80, 50), shelf("L", 120, 100)],
+    demands: [
+      Demand { name: "weight", rating: "load", amount: load, load: :shared },
+      Demand { name: "widest box", rating: "width", amount: width },
+    ],
+  }
+}
+
+fn summary(trial: Trial) -> Text { "{trial.units} {trial.size} ({trial.governing().demand})" }
+
+// Lists the rejected options and then the chosen one, each with its governing demand.
+fn story(request: Request) -> Text {
+  selection = select(request)
+  rejected = selection.rejected.map(summary).join(", ")
+  "{rejected} => {selection.chosen.map(summary) else "nothing"}"
+}
+
+test "the first adequate size is chosen, and each smaller one has its reason" {
+  expect story(shelves_for(40, 10)) == " => 1 S (weight)"
+  expect story(shelves_for(50, 55)) == "1 S (weight), 1 M (widest box) => 1 L (widest box)"
+  expect story(shelves_for(121, 1)) == "1 S (weight), 1 M (weight), 1 L (weight) => nothing"
+}
+
+test "a larger size isn't assumed to do because a smaller one would" {
+  var request = shelves_for(30, 10)
+  request.tables = [
+    Table {
+      name: "sag",
+      corrects: ["load"],
+      columns: [:size_name],
+      rows: [Row { cells: [:label("S")], factor: 1 }, Row { cells: [:label("L")], factor: 0.2 }],
+    },
+  ]
+  expect story(request) == " => 1 S (weight)"
+
+  // Now the small one is out of stock. M is outside the table, and L sags.
+  _ = request.catalog.remove(0)
+  expect story(request) == "1 M (weight), 1 L (weight) => nothing"
+}
+
+test "the catalog's order decides what's smaller" {
+  var request = shelves_for(1, 50)
+  request.catalog.reverse()
+  expect story(request) == " => 1 L (widest box)"
+}
+
+expect story(Request { ..shelves_for(1, 1), catalog: [] }) == " => nothing"
+expect select(Request { ..shelves_for(1, 1), demands: [] }) fails :no_demands
