@@ -36,6 +36,7 @@ pub type Fault = checks.Fault
 pub type Trial = trials.Trial
 
 pub type Request = requests.Request
+pub type Preference = requests.Preference
 pub type BadRequest = requests.BadRequest
 pub type Selection = search.Selection
 

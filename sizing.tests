@@ -52,3 +52,43 @@ test "the catalog's order decides what's smaller" {
 
 expect story(Request { ..shelves_for(1, 1), catalog: [] }) == " => nothing"
 expect select(Request { ..shelves_for(1, 1), demands: [] }) fails :no_demands
+
+test "every single size is tried before any pair, whatever the order of the counts" {
+  expect story(Request { ..shelves_for(100, 1), unit_counts: [3, 1, 2, 1] })
+    == "1 S (weight), 1 M (weight) => 1 L (weight)"
+  expect story(Request { ..shelves_for(130, 1), unit_counts: [3, 1, 2, 1] })
+    == "1 S (weight), 1 M (weight), 1 L (weight), 2 S (weight) => 2 M (weight)"
+}
+
+test "the smallest size can be preferred instead" {
+  expect story(Request { ..shelves_for(100, 1), unit_counts: [1, 2, 3], prefer: :smallest_size })
+    == "1 S (weight), 2 S (weight) => 3 S (weight)"
+}
+
+test "only the counts that the request and the size both allow are tried" {
+  var request = Request { ..shelves_for(130, 1), unit_counts: [2, 4], prefer: :smallest_size }
+  expect story(request) == "2 S (weight) => 4 S (weight)"
+
+  request.catalog[0].max_units = 3
+  expect story(request) == "2 S (weight) => 2 M (weight)"
+}
+
+test "more units don't help a demand that each has to meet alone" {
+  expect story(Request { ..shelves_for(1, 101), unit_counts: [Int.max_value()] })
+    .ends_with("nothing")
+}
+
+test "crowding can cost more than another unit adds" {
+  var request = Request { ..shelves_for(70, 1), catalog: [shelf("S", 40, 60)] }
+  request.tables = [
+    Table {
+      name: "crowding",
+      corrects: ["load"],
+      columns: [:units],
+      rows: [Row { cells: [:at_most(2)], factor: 0.9 }, Row { cells: [:exactly(3)], factor: 0.5 }],
+    },
+  ]
+  expect story(Request { ..request, unit_counts: [1, 2, 3] }) == "1 S (weight) => 2 S (weight)"
+  expect story(Request { ..request, unit_counts: [3, 4] })
+    == "3 S (weight), 4 S (weight) => nothing"
+}

@@ -14,4 +14,6 @@ pub data CatalogSize {
   ratings: Map<Text, Amount>,
   // Anything else about the size that a table depends on.
   properties: Map<Text, Value> = Map(),
+  // The most units of this size that may work in parallel, if it has a limit of its own.
+  max_units: Units? = none,
 }

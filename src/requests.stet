@@ -1,6 +1,6 @@
 // What a caller asks for, and the mistakes in it that are refused before any size is tried.
 
-import ./catalog { CatalogSize, Value }
+import ./catalog { CatalogSize, Units, Value }
 import ./checks { Demand }
 import ./tables { Cell, Table }
 
@@ -10,12 +10,20 @@ pub data Request {
   tables: List<Table> = [],
   conditions: Map<Text, Value> = Map(),
   demands: List<Demand>,
+  // The numbers of units that may be used, in any order.
+  unit_counts: List<Units> = [1],
+  prefer: Preference = :fewest_units,
 }
+
+// Which comes first: one large unit, or several small ones.
+pub type Preference = fewest_units | smallest_size
 
 // Rows are numbered from 1.
 pub type BadRequest =
   // Any size would do, and no demand would govern.
   | no_demands
+  // No size would do, and no demand would be the reason.
+  | no_unit_counts
   // An answer goes by names, so it would be ambiguous.
   | repeated_size(Text)
   | repeated_demand(Text)
@@ -31,6 +39,7 @@ BadRequest is Shown {
   fn text(self) -> Text {
     match self {
       :no_demands => "there are no demands"
+      :no_unit_counts => "no number of units is allowed"
       :repeated_size(name) => "two sizes are named \"{name}\""
       :repeated_demand(name) => "two demands are named \"{name}\""
       :repeated_table(name) => "two tables are named \"{name}\""
@@ -44,6 +53,7 @@ BadRequest is Shown {
 
 internal spec fn Request.is_valid(self) -> Bool {
   not @demands.is_empty()
+    and not @unit_counts.is_empty()
     and are_distinct(@catalog.map(size => size.name))
     and are_distinct(@demands.map(demand => demand.name))
     and are_distinct(@tables.map(table => table.name))
@@ -68,6 +78,7 @@ internal fn Request.validate(self) fails BadRequest {
   claim succeeds == @is_valid()
 
   if @demands.is_empty() { fail :no_demands }
+  if @unit_counts.is_empty() { fail :no_unit_counts }
   if first_repeat(@catalog.map(size => size.name)) is some(name) { fail :repeated_size(name) }
   if first_repeat(@demands.map(demand => demand.name)) is some(name) { fail :repeated_demand(name) }
   if first_repeat(@tables.map(table => table.name)) is some(name) { fail :repeated_table(name) }

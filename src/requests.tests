@@ -23,6 +23,7 @@ fn Request.complaint(self) -> Text {
 expect valid_request().complaint() == "none"
 expect Request { ..valid_request(), catalog: [] }.complaint() == "none"
 expect Request { ..valid_request(), demands: [] }.complaint() == "there are no demands"
+expect Request { ..valid_request(), unit_counts: [] }.complaint() == "no number of units is allowed"
 
 test "a name can't be used twice" {
   valid = valid_request()

@@ -1,6 +1,6 @@
 // Tries the options in order, until one is adequate.
 
-import ./catalog { Units }
+import ./options { Option }
 import ./requests { BadRequest, Request }
 import ./tables { Situation }
 import ./trials { Trial }
@@ -12,52 +12,94 @@ pub data Selection {
   rejected: List<Trial>,
 }
 
-fn situation_of(request: Request, position: Size, units: Units) -> Situation {
-  require position < request.catalog.size
+fn situation_of(request: Request, option: Option) -> Situation {
+  require option.position < request.catalog.size
 
-  Situation { conditions: request.conditions, size: request.catalog[position], units }
+  size = request.catalog[option.position]
+  Situation { conditions: request.conditions, size, units: option.units }
+}
+
+spec fn option_of(trial: Trial) -> Option {
+  Option { position: trial.position, units: trial.units }
 }
 
 // Whether a trial is of an option that the request allows, and tells the truth about it.
 spec fn is_true_report(request: Request, trial: Trial) -> Bool {
-  trial.position < request.catalog.size
-    and trial.units == 1
-    and trial.is_right(
-      request.demands,
-      request.tables,
-      situation_of(request, trial.position, trial.units),
-    )
+  option_of(trial).is_allowed(request)
+    and trial.is_right(request.demands, request.tables, situation_of(request, option_of(trial)))
 }
 
-// Whether the option that was tried meets every demand.
-spec fn suffices(request: Request, trial: Trial) -> Bool {
-  trial.position < request.catalog.size and every demand in request.demands {
-    demand.is_met(request.tables, situation_of(request, trial.position, trial.units))
+// Whether an option is allowed, and meets every demand.
+spec fn suffices(request: Request, option: Option) -> Bool {
+  option.is_allowed(request) and every demand in request.demands {
+    demand.is_met(request.tables, situation_of(request, option))
   }
+}
+
+// Whether an option would have been preferred to the answer. Any is preferred to none.
+spec fn is_preferred(request: Request, option: Option, chosen: Trial?) -> Bool {
+  trial = chosen else return true
+  option.comes_before(option_of(trial), request.prefer)
 }
 
 pub fn first_adequate(request: Request) -> Selection fails BadRequest {
   claim succeeds == request.is_valid()
+
+  // What's chosen suffices, and nothing that would be preferred to it does.
   claim if succeeds and result.chosen is some(chosen) {
-    is_true_report(request, chosen) and suffices(request, chosen)
+    is_true_report(request, chosen) and suffices(request, option_of(chosen))
   }
 
   claim if succeeds {
-    result.rejected.size == (result.chosen?.position else request.catalog.size)
-      and every at, trial in result.rejected {
-        trial.position == at and is_true_report(request, trial) and not suffices(request, trial)
+    every option: Option {
+      if is_preferred(request, option, result.chosen) { not suffices(request, option) }
+    }
+  }
+
+  // The rejected options are exactly those that would have been preferred, each with its reason.
+  claim if succeeds {
+    every trial in result.rejected {
+      is_true_report(request, trial)
+        and not trial.is_adequate()
+        and is_preferred(request, option_of(trial), result.chosen)
+    }
+  }
+
+  claim if succeeds {
+    every option: Option {
+      if option.is_allowed(request) and is_preferred(request, option, result.chosen) {
+        any trial in result.rejected { option_of(trial) == option }
       }
+    }
   }
 
   request.validate()
 
-  // Corrections can hit a large size harder than a small one, so there's no bisecting.
+  // Corrections can hit a large size harder than a small one, and crowding can cost more than
+  // another unit adds, so there's no bisecting.
+  candidates = options.in_order(request)
   var rejected = List<Trial>()
-  for position in 0..request.catalog.size {
-    trial = Trial.run(request.demands, request.tables, situation_of(request, position, 1), position)
+  for at, option in candidates {
+    invariant rejected.size == at
+    invariant every done, trial in rejected {
+      option_of(trial) == candidates[done]
+        and not suffices(request, candidates[done])
+        and is_true_report(request, trial)
+        and not trial.is_adequate()
+    }
+
+    trial = try_option(request, option)
     if trial.is_adequate() { return Selection { chosen: trial, rejected } }
     rejected.push(trial)
   }
 
   Selection { chosen: none, rejected }
+}
+
+fn try_option(request: Request, option: Option) -> Trial {
+  proved require option.is_allowed(request) and not request.demands.is_empty()
+  claim option_of(result) == option and is_true_report(request, result)
+  claim result.is_adequate() == suffices(request, option)
+
+  Trial.run(request.demands, request.tables, situation_of(request, option), option.position)
 }
