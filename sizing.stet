@@ -5,6 +5,7 @@ pub module
 
 import ./src/catalog
 import ./src/checks
+import ./src/figures
 import ./src/numbers
 import ./src/requests
 import ./src/search
@@ -33,6 +34,7 @@ pub type Outcome = checks.Outcome
 pub type Rating = checks.Rating
 pub type Correction = checks.Correction
 pub type Fault = checks.Fault
+pub type Figures = figures.Figures
 pub type Trial = trials.Trial
 
 pub type Request = requests.Request

@@ -154,6 +154,13 @@ pub fn Check.passes(self) -> Bool {
 // Returns the capacity minus what's required, which is negative if the check fails. Returns none if
 // the size was disqualified.
 pub fn Check.spare(self) -> Exact? {
+  claim (result is not none) == (@outcome is :rated(_))
+  claim if result is some(spare) and @outcome is :rated(rating) {
+    spare.bottom() == rating.capacity.bottom() * @required.bottom()
+      and spare.top()
+        == rating.capacity.top() * @required.bottom() - @required.top() * rating.capacity.bottom()
+  }
+
   :rated(rating) = @outcome else return none
   rating.capacity.minus(@required)
 }

@@ -95,22 +95,28 @@ pub data Rounded { steps: Integer, places: Places }
 
 pub type Places = u8
 
-// Returns the greatest decimal with this many places that isn't above the number.
-pub fn Exact.round_down(self, places: Places) -> Rounded {
-  spec scaled = @top() * big.power(10, places)
+// Whether this is the greatest decimal with its number of places that isn't above `exact`.
+pub spec fn Rounded.is_floor_of(self, exact: Exact) -> Bool {
+  scaled = exact.top() * big.power(10, @places)
+  @steps.value() * exact.bottom() <= scaled < (@steps.value() + 1) * exact.bottom()
+}
 
-  claim result.places == places
-  claim result.steps.value() * @bottom() <= scaled < (result.steps.value() + 1) * @bottom()
+// Whether this is the least decimal with its number of places that isn't below `exact`.
+pub spec fn Rounded.is_ceiling_of(self, exact: Exact) -> Bool {
+  scaled = exact.top() * big.power(10, @places)
+  (@steps.value() - 1) * exact.bottom() < scaled <= @steps.value() * exact.bottom()
+}
+
+// Rounds toward negative infinity.
+pub fn Exact.round_down(self, places: Places) -> Rounded {
+  claim result.places == places and result.is_floor_of(self)
 
   @round(places, :floor)
 }
 
-// Returns the least decimal with this many places that isn't below the number.
+// Rounds toward positive infinity.
 pub fn Exact.round_up(self, places: Places) -> Rounded {
-  spec scaled = @top() * big.power(10, places)
-
-  claim result.places == places
-  claim (result.steps.value() - 1) * @bottom() < scaled <= result.steps.value() * @bottom()
+  claim result.places == places and result.is_ceiling_of(self)
 
   @round(places, :ceiling)
 }

@@ -1,0 +1,63 @@
+// A check's numbers, rounded for people to read. No decision is made from these.
+
+import big
+import ./checks { Check }
+import ./numbers { Exact, Places, Rounded }
+
+// What's required is rounded up, and everything else down. So a check that only just passes can
+// show a capacity one step short, but one that fails never looks as if it passed.
+pub data Figures {
+  corrected: Rounded,
+  capacity: Rounded,
+  required: Rounded,
+  spare: Rounded,
+  // This is none if nothing is required.
+  headroom_percent: Rounded?,
+}
+
+// Returns none if the size was disqualified.
+pub fn Figures.of(check: Check, places: Places) -> Figures? {
+  claim (result is not none) == (check.outcome is :rated(_))
+  claim if result is some(shown) and check.outcome is :rated(rating) {
+    shown.corrected.is_floor_of(rating.corrected)
+      and shown.capacity.is_floor_of(rating.capacity)
+      and shown.required.is_ceiling_of(check.required)
+      and check.spare() is some(spare)
+      and shown.spare.is_floor_of(spare)
+  }
+
+  claim if result is some(shown) and shown.headroom_percent is some(headroom) {
+    check.headroom_percent() is some(exact) and headroom.is_floor_of(exact)
+  }
+
+  // However small a shortfall is, it shows.
+  claim if result is some(shown) and not check.passes() {
+    shown.capacity.places == shown.required.places
+      and shown.capacity.steps.value() < shown.required.steps.value()
+      and shown.spare.steps.value() < 0
+      and not (shown.headroom_percent is some(headroom) and headroom.steps.value() >= 0)
+  }
+
+  :rated(rating) = check.outcome else return none
+  figures = Figures {
+    corrected: rating.corrected.round_down(places),
+    capacity: rating.capacity.round_down(places),
+    required: check.required.round_up(places),
+    spare: (try check.spare()).round_down(places),
+    headroom_percent: check.headroom_percent().map(exact => exact.round_down(places)),
+  }
+
+  proof rounding_keeps_order(rating.capacity, check.required, figures.capacity, figures.required)
+  figures
+}
+
+proof fn rounding_keeps_order(low: Exact, high: Exact, floor: Rounded, ceiling: Rounded) {
+  require floor.is_floor_of(low), ceiling.is_ceiling_of(high), floor.places == ceiling.places
+  claim if low.is_below(high) { floor.steps.value() < ceiling.steps.value() }
+
+  scale = big.power(10, floor.places)
+  scaling_keeps_order(low.top() * high.bottom(), high.top() * low.bottom(), scale)
+  mul_monotonic(floor.steps.value() * low.bottom(), low.top() * scale, high.bottom())
+  mul_monotonic(high.top() * scale, ceiling.steps.value() * high.bottom(), low.bottom())
+  scaling_keeps_order(floor.steps.value(), ceiling.steps.value(), low.bottom() * high.bottom())
+}
