@@ -7,6 +7,7 @@ import ./src/catalog
 import ./src/checks
 import ./src/figures
 import ./src/numbers
+import ./src/reports
 import ./src/requests
 import ./src/search
 import ./src/tables
@@ -45,3 +46,12 @@ pub type Selection = search.Selection
 // Returns the first option that meets every demand, along with each one that was rejected before
 // it. Finding no adequate option is an answer, and not a failure.
 pub fn select(request: Request) -> Selection fails BadRequest { search.first_adequate(request) }
+
+// Shows the chosen option's corrected ratings, governing demand and headroom, and then what ruled
+// out each option before it. Figures are rounded to `places` as `Figures` describes.
+pub fn report(selection: Selection, places: Places = 2) -> Text {
+  reports.of_selection(selection, places)
+}
+
+// Shows how one option fared with every demand, whether it was chosen or rejected.
+pub fn trial_report(trial: Trial, places: Places = 2) -> Text { reports.of_trial(trial, places) }

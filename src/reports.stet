@@ -1,0 +1,89 @@
+// Lays out an answer as plain text.
+
+import unicode
+import ./checks { Check, Fault, Rating }
+import ./figures { Figures }
+import ./numbers { Amount, Places }
+import ./search { Selection }
+import ./trials { Trial }
+
+pub fn of_selection(selection: Selection, places: Places) -> Text {
+  verdict = match selection.chosen {
+    some(chosen) => "Chosen: {of_trial(chosen, places)}"
+    none => "No option is adequate.\n"
+  }
+
+  if selection.rejected.is_empty() { return verdict }
+
+  var rows: List<List<Text>> = [["Ruled out", "By", "Because"]]
+  for trial in selection.rejected {
+    rows.push([option_name(trial), trial.governing().demand, reason(trial.governing(), places)])
+  }
+
+  "{verdict}\n{unicode.format_table(rows, [])}"
+}
+
+pub fn of_trial(trial: Trial, places: Places) -> Text {
+  var rows: List<List<Text>> = [
+    ["Demand", "Rating and corrections", "Corrected", "Capacity", "Required", "Spare", "Headroom"],
+  ]
+  for check in trial.checks { rows.push(row_of(check, places)) }
+
+  governing = trial.governing()
+  heading =
+    "{option_name(trial)}\nGoverning demand: {governing.demand}, {reason(governing, places)}"
+  "{heading}\n\n{unicode.format_table(rows, [:left, :left, :right, :right, :right, :right, :right])}"
+}
+
+fn option_name(trial: Trial) -> Text {
+  if trial.units == 1 { trial.size } else { "{trial.units} × {trial.size}" }
+}
+
+fn row_of(check: Check, places: Places) -> List<Text> {
+  match check.outcome {
+    :disqualified(fault) => {
+      [check.demand, fault_text(fault), "-", "-", "{check.required.round_up(places)}", "-", "-"]
+    }
+    :rated(rating) => {
+      shown = figures_of(check, places)
+      [
+        check.demand,
+        working(rating),
+        "{shown.corrected}",
+        "{shown.capacity}",
+        "{shown.required}",
+        "{shown.spare}",
+        shown.headroom_percent.map(percent => "{percent}%") else "-",
+      ]
+    }
+  }
+}
+
+fn reason(check: Check, places: Places) -> Text {
+  if check.outcome is :disqualified(fault) { return fault_text(fault) }
+  shown = figures_of(check, places)
+  headroom = shown.headroom_percent.map(percent => " ({percent}% headroom)") else ""
+  "has {shown.capacity} and needs {shown.required}{headroom}"
+}
+
+fn figures_of(check: Check, places: Places) -> Figures {
+  require check.outcome is :rated(_)
+
+  Figures.of(check, places) else panic("a check that's rated has figures")
+}
+
+// Shows the catalog's rating and each factor with all their digits, so that they can be looked up.
+fn working(rating: Rating) -> Text {
+  factors = rating.corrections.map(applied => " × {digits(applied.factor)} ({applied.table})")
+  digits(rating.nominal) + factors.join("")
+}
+
+fn digits(amount: Amount) -> Text { amount.text().without_trailing_zeros() }
+
+fn fault_text(fault: Fault) -> Text {
+  match fault {
+    :no_rating(rating) => "has no \"{rating}\" rating"
+    :outside_table(table, inputs) => "outside table \"{table}\" ({inputs})"
+    :unusable_input(table, inputs) => "can't be looked up in table \"{table}\" ({inputs})"
+  }
+}
