@@ -36,7 +36,7 @@ pub data Table { name: Text, corrects: List<Text>, columns: List<Column>, rows: 
 internal data Situation { conditions: read Map<Text, Value>, size: read CatalogSize, units: Units }
 
 // A column's value in one situation. A sum can be too large for a Number, so it's in millionths.
-type Reading = millionths(i128) | label(Str) | missing
+type Reading = millionths(i128) | label(Str) | missing | not_a_number
 
 fn Situation.reading(self, column: Column) -> Reading {
   match column {
@@ -46,7 +46,7 @@ fn Situation.reading(self, column: Column) -> Reading {
     :units => :millionths(i128(@units) * million)
     :units_plus(name) => match reading_of(@conditions, name) {
       :millionths(others) => :millionths(i128(@units) * million + others)
-      :label(text) => :label(text)
+      :label(_) | :not_a_number => :not_a_number
       :missing => :missing
     }
   }
@@ -160,6 +160,7 @@ fn Reading.description(self) -> Text {
     :millionths(number) => "= {decimal.text(number, 6).without_trailing_zeros()}"
     :label(text) => "= \"{text}\""
     :missing => "is missing"
+    :not_a_number => "isn't a number"
   }
 }
 

@@ -62,6 +62,11 @@ test "a table can depend on the size and on the number of units" {
   expect crowding.at([], 2) == :undecided
 }
 
+test "units can't be added to a label" {
+  crowding = table_of([:units_plus("others")], [Row { cells: [:label("few")], factor: 0.9 }])
+  expect crowding.at([("others", :label("few"))]) == :undecided
+}
+
 test "a condition is needed only where a row might turn on it" {
   soil = table_of(
     [:condition("laid"), :condition("soil")],

@@ -1,0 +1,60 @@
+// Runs a large request in which only the last of 20,000 options is adequate, and a rating whose
+// corrections have thousands of digits.
+
+import sizing { Amount, CatalogSize, Demand, Number, Request, Row, Table }
+
+const sizes = 5000
+
+fn banded_table(name: Str) -> Table {
+  rows =
+    List.filled_by(50, at => Row { cells: [:from_below(Number(at), Number(at + 1))], factor: 0.5 })
+  Table { name, corrects: ["load"], columns: [:condition("heat")], rows }
+}
+
+fn size_for(load: Amount) -> CatalogSize {
+  CatalogSize { name: "{load}", ratings: Map.of_pairs([("load", load)]) }
+}
+
+fn try_many_options() {
+  // Ten tables divide each rating by 1024, so this takes exactly four of the largest size.
+  amount = Amount(4 * sizes)
+  selection = sizing.select(Request {
+    catalog: List.filled_by(sizes, at => size_for(Amount(1024 * (at + 1)))),
+    tables: List.filled_by(10, at => banded_table("table {at}")),
+    conditions: Map.of_pairs([("heat", :number(49))]),
+    demands: List.filled_by(5, at => Demand {
+      name: "{at}",
+      rating: "load",
+      amount,
+      load: :shared,
+    }),
+    unit_counts: [1, 2, 3, 4],
+  })
+
+  if selection.chosen is none or selection.rejected.size != 4 * sizes - 1 { panic("wrong option") }
+  if sizing.report(selection).lines().size < 4 * sizes { panic("the report is too short") }
+}
+
+fn try_many_tables() {
+  // Each pair of factors multiplies to just under 1, so the largest rating falls just short.
+  largest = Amount(Number.units(Int.max_value()))
+  tables = List.filled_by(2000, at => {
+    row = Row { cells: [], factor: if at % 2 == 0 { 0.999999 } else { 1.000001 } }
+    Table { name: "{at}", corrects: ["load"], columns: [], rows: [row] }
+  })
+
+  selection = sizing.select(Request {
+    catalog: [size_for(largest)],
+    tables,
+    demands: [Demand { name: "all of it", rating: "load", amount: largest }],
+  })
+
+  if not sizing.report(selection, 9).contains("(-0.000000100% headroom)") {
+    panic("wrong headroom")
+  }
+}
+
+fn main() {
+  try_many_options()
+  try_many_tables()
+}
