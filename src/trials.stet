@@ -16,6 +16,12 @@ pub type Trial {
   governing_at: Size,
 }
   claim @governing_at < @checks.size
+  // Unless the size was disqualified, no demand has less headroom than the governing one.
+  claim every check in @checks {
+    if @checks[@governing_at].outcome is :rated(_) and check.headroom_percent() is some(other) {
+      @checks[@governing_at].headroom_percent() is some(least) and not other.is_below(least)
+    }
+  }
 
 // Returns the check that decides the matter. That's the first one that disqualified the size, or
 // else the first with the least headroom. So if the option was rejected, this is a check it failed.
@@ -46,13 +52,6 @@ internal fn Trial.run(
   require not demands.is_empty()
   claim result.is_right(demands, tables, situation) and result.position == position
   claim result.is_adequate() == every demand in demands { demand.is_met(tables, situation) }
-
-  // Unless the size was disqualified, no demand has less headroom than the governing one.
-  claim every check in result.checks {
-    if result.governing().outcome is :rated(_) and check.headroom_percent() is some(other) {
-      result.governing().headroom_percent() is some(least) and not other.is_below(least)
-    }
-  }
 
   checks = demands.map(demand => demand.check(tables, situation))
   slacks = checks.map(check => slack(check))
