@@ -17,3 +17,14 @@
 4. Each option before the chosen one is listed, with a demand that it really doesn't meet.
 5. The governing demand is the one with the least headroom.
 6. A rounded figure never makes an option look better than it is.
+
+## Other rules
+- A capacity that's exactly what's required is adequate.
+- Headroom is what's spare as a percentage of what's required, margin included. A demand of zero has
+  none, and governs only if all the demands are zero or it disqualifies the size.
+- If several demands tie, or several disqualify a size, the first in the request governs.
+- A size that lacks a demanded rating is disqualified, even by a demand of zero.
+- A table is ignored unless it corrects a rating that's demanded. A factor may be 0, or above 1.
+- An option that a size's `max_units` forbids isn't listed as rejected, since no demand ruled it out.
+- An empty catalog has no adequate option. An empty list of demands or of unit counts is refused.
+- Names and labels are compared exactly, including their case and spaces.

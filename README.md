@@ -1,3 +1,112 @@
 # sizing
 Picks the smallest catalog size that meets several demands after correction tables are applied, and
-names the demand that ruled out each smaller one.
+names the demand that ruled out each smaller one. It suits cables, pumps, shelves, servers and
+anything else that comes in standard sizes, with ratings that shrink under heat, crowding or age.
+
+Add it to a program with `stet add PATH local/sizing`, where PATH is this folder.
+
+```stet
+import local/sizing { Amount, CatalogSize, Demand, Request, Row, Table }
+
+fn pump(name: Str, flow: Amount, head: Amount) -> CatalogSize {
+  CatalogSize { name, ratings: Map.of_pairs([("flow", flow), ("head", head)]) }
+}
+
+fn main() {
+  wear = Table {
+    name: "wear",
+    corrects: ["flow"],
+    columns: [:condition("years")],
+    rows: [
+      Row { cells: [:between(0, 5)], factor: 1 },
+      Row { cells: [:above_up_to(5, 15)], factor: 0.85 },
+    ],
+  }
+
+  selection = sizing.select(Request {
+    catalog: [pump("P40", 40, 18), pump("P60", 60, 32)],
+    tables: [wear],
+    conditions: Map.of_pairs([("years", :number(10))]),
+    demands: [
+      Demand { name: "peak", rating: "flow", amount: 55, margin_percent: 10, load: :shared },
+      Demand { name: "lift", rating: "head", amount: 20 },
+    ],
+    unit_counts: [1, 2],
+  })
+
+  Console.print(sizing.report(selection))
+}
+```
+```
+Chosen: 2 × P60
+Governing demand: lift, has 32.00 and needs 20.00 (60.00% headroom)
+
+Demand  Rating and corrections  Corrected  Capacity  Required  Spare  Headroom
+peak    60 × 0.85 (wear)            51.00    102.00     60.50  41.50    68.59%
+lift    32                          32.00     32.00     20.00  12.00    60.00%
+
+Ruled out  By    Because
+P40        peak  has 34.00 and needs 60.50 (-43.81% headroom)
+P60        peak  has 51.00 and needs 60.50 (-15.71% headroom)
+2 × P40    lift  has 18.00 and needs 20.00 (-10.00% headroom)
+```
+demo/main.stet sizes a cable, with tables that depend on the size and on the number of cables.
+
+## What you supply
+| In a `Request` | What it is |
+|-|-|
+| `catalog` | The sizes, **from the smallest to the largest**. Each has named `ratings`, and may have `properties` for tables to read, and a `max_units`. |
+| `tables` | Each multiplies the ratings that it `corrects` by the factor of the row that applies. |
+| `conditions` | Named numbers and labels, for tables to read. |
+| `demands` | Each needs a rating to be at least its `amount`, plus `margin_percent`. Units in parallel add up only for `load: :shared`. |
+| `unit_counts` | The numbers of identical units that may be used. The default is `[1]`. |
+| `prefer` | `:fewest_units`, the default, tries every size singly before any pair. `:smallest_size` tries every count of a size before the next size. |
+
+A table's column is a `:condition(name)`, a size's `:property(name)`, the `:size_name`, the number of
+`:units`, or `:units_plus(name)`, which adds a condition to that number. A row has a cell for each
+column: `:anything`, `:label(text)`, `:exactly(n)`, `:at_most(n)`, `:at_least(n)`, `:below(n)`,
+`:above(n)`, `:between(low, high)`, `:above_up_to(low, high)` or `:from_below(low, high)`.
+- If no row applies, the size is disqualified. Nothing is interpolated or extrapolated. So if a table
+  only matters sometimes, give the other cases a row whose factor is 1.
+- If several rows apply, the lowest factor counts.
+- If a row might apply, but a value that it needs is missing, or is a label in place of a number or
+  the reverse, the size is disqualified.
+
+Numbers are decimals with up to six places, below about 9.2 trillion. `Number.read(text)` reads one,
+and returns none rather than rounding it. Ratings, factors, demands and margins are Amounts, which
+can't be negative, and `Amount.of(number)` checks that. Everything that's worked out from them is an
+exact fraction of any size. For an upper limit, such as a voltage drop, state the rating so that
+more is better, as in amp-meters per volt.
+
+## What you get
+`select` returns a `Selection`. Its `chosen` is a `Trial`, or none if nothing is adequate, and its
+`rejected` has a `Trial` for each option before that. It fails with a `BadRequest` for a mistake such
+as a repeated name, or a table that corrects a rating which no size has.
+
+| | |
+|-|-|
+| `trial.size`, `.position`, `.units` | The size's name, its index in the catalog, and how many of it. |
+| `trial.checks` | A `Check` for each demand, with what's `required`, and the corrected rating or why there's none. |
+| `trial.governing()` | The check with the least headroom, or the one that disqualified the size. |
+| `check.spare()`, `.headroom_percent()` | What's left on top of the margin. Both are `Exact`, which has `compare`, `round_down` and `round_up`. |
+| `Figures.of(check, places)` | A check's numbers for your own display. What's required is rounded up, and the rest down. |
+| `report(selection)`, `trial_report(trial)` | Those figures as text, to two places unless you pass another number. |
+
+## What's proved
+For every call that returns:
+- The chosen option is an allowed one, and meets every demand with its margin, in exact arithmetic.
+- No allowed option that comes before it is adequate. If nothing is chosen, none is adequate.
+- A size is never chosen unless each table that corrects a demanded rating has a row that applies,
+  and no row in doubt. The lowest factor of the rows that apply is the one that's used.
+- The rejected options are exactly the allowed ones before the chosen one, and the governing demand
+  of each is one that it doesn't meet.
+- Each check's corrected rating, capacity, requirement and headroom are exact. Unless the size was
+  disqualified, no demand has less headroom than the governing one.
+- `Figures` never overstates a rating or headroom, or understates what's required, and any shortfall
+  shows in them, however small.
+- `select` fails only for a request that has one of the mistakes in `BadRequest`.
+
+Those proofs take as given which value a column reads, whether one cell covers it, and which ranges
+are empty. These are only tested, as are the order of the rejected options, which demand governs in
+a tie or a disqualification, the listed factors and reasons, and the text of numbers and reports.
+The tests include a comparison with a plain model on 5,000 generated requests.
