@@ -56,8 +56,16 @@ proof fn rounding_keeps_order(low: Exact, high: Exact, floor: Rounded, ceiling: 
   claim if low.is_below(high) { floor.steps.value() < ceiling.steps.value() }
 
   scale = big.power(10, floor.places)
+
+  // Over a common denominator, low < high.
   scaling_keeps_order(low.top() * high.bottom(), high.top() * low.bottom(), scale)
+
+  // floor <= low
   mul_monotonic(floor.steps.value() * low.bottom(), low.top() * scale, high.bottom())
+
+  // high <= ceiling
   mul_monotonic(high.top() * scale, ceiling.steps.value() * high.bottom(), low.bottom())
+
+  // The denominator cancels.
   scaling_keeps_order(floor.steps.value(), ceiling.steps.value(), low.bottom() * high.bottom())
 }

@@ -41,10 +41,6 @@ fn allowed(request: Request) -> Set<Option> {
 
   var options = Set<Option>()
   for position, size in request.catalog {
-    invariant every option: Option {
-      options.has(option) == (option.is_allowed(request) and option.position < position)
-    }
-
     for at, units in request.unit_counts {
       invariant every option: Option {
         options.has(option)

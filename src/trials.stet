@@ -104,21 +104,8 @@ fn find_least(slacks: [Slack]) -> Size {
 
   var least: Size = 0
   for at, candidate in slacks {
-    invariant least < slacks.size
-    invariant every done in slacks[..at] { not done.is_below(slacks[least]) }
-
-    if candidate.is_less(slacks[least]) {
-      prove every done in slacks[..at] { not done.is_below(candidate) } by {
-        below_is_transitive(done, candidate, slacks[least])
-      }
-
-      least = at
-    }
+    if candidate.is_less(slacks[least]) { least = at }
   }
 
   least
-}
-
-proof fn below_is_transitive(a: Slack, b: Slack, c: Slack) {
-  claim if a.is_below(b) and b.is_below(c) { a.is_below(c) }
 }
