@@ -35,10 +35,61 @@ pub data Table { name: Text, corrects: List<Text>, columns: List<Column>, rows: 
 // Everything that a table can depend on.
 internal data Situation { conditions: read Map<Text, Value>, size: read CatalogSize, units: Units }
 
+// The number that a column stands for, in millionths, if it has one.
+spec fn Situation.number_in(self, column: Column) -> Int? {
+  match column {
+    :condition(name) => if @conditions.get(name) is some(:number(n)) { n.units } else { none }
+    :property(name) => if @size.properties.get(name) is some(:number(n)) { n.units } else { none }
+    :size_name => none
+    :units => @units * 1_000_000
+    :units_plus(name) => if @conditions.get(name) is some(:number(n)) {
+      @units * 1_000_000 + n.units
+    } else {
+      none
+    }
+  }
+}
+
+// The label that a column stands for, if it has one.
+spec fn Situation.label_in(self, column: Column) -> Str? {
+  match column {
+    :condition(name) => if @conditions.get(name) is some(:label(text)) { text } else { none }
+    :property(name) => if @size.properties.get(name) is some(:label(text)) { text } else { none }
+    :size_name => @size.name
+    :units | :units_plus(_) => none
+  }
+}
+
+// Whether a number of millionths is one of those that a cell covers.
+internal spec fn Cell.has_number(self, n: Int) -> Bool {
+  match self {
+    :anything => true
+    :label(_) => false
+    :exactly(only) => only.units == n
+    :at_most(high) => not (n > high.units)
+    :at_least(low) => not (n < low.units)
+    :below(high) => not (n >= high.units)
+    :above(low) => not (n <= low.units)
+    :between(low, high) => not (n < low.units or n > high.units)
+    :above_up_to(low, high) => not (n <= low.units or n > high.units)
+    :from_below(low, high) => not (n < low.units or n >= high.units)
+  }
+}
+
+// Whether a cell covers its column's value, or none if the column has no value of the cell's kind.
+// A label has to be the same byte for byte.
+spec fn Cell.fits(self, column: Column, situation: Situation) -> Bool? {
+  if self is :anything { return true }
+  if self is :label(wanted) { return (try situation.label_in(column)) == wanted }
+  @has_number(try situation.number_in(column))
+}
+
 // A column's value in one situation. A sum can be too large for a Number, so it's in millionths.
 type Reading = millionths(i128) | label(Str) | missing | not_a_number
 
 fn Situation.reading(self, column: Column) -> Reading {
+  claim every cell: Cell { cell.covers(result) == cell.fits(column, self) }
+
   match column {
     :condition(name) => reading_of(@conditions, name)
     :property(name) => reading_of(@size.properties, name)
@@ -80,13 +131,13 @@ fn Cell.covers(self, reading: Reading) -> Bool? {
 // Whether each of a row's cells is known to cover the situation.
 internal spec fn Table.applies(self, row: Row, situation: Situation) -> Bool {
   row.cells.size == @columns.size
-    and every at, cell in row.cells { cell.covers(situation.reading(@columns[at])) == true }
+    and every at, cell in row.cells { cell.fits(@columns[at], situation) == true }
 }
 
 // Whether one of a row's cells is known not to cover the situation.
 internal spec fn Table.excludes(self, row: Row, situation: Situation) -> Bool {
   row.cells.size == @columns.size
-    and any at, cell in row.cells { cell.covers(situation.reading(@columns[at])) == false }
+    and any at, cell in row.cells { cell.fits(@columns[at], situation) == false }
 }
 
 // Whether it's known of every row if it applies.

@@ -31,6 +31,24 @@ test "each kind of cell includes just the ends that it says" {
   expect covered(:from_below(10, 20)) == "-xx--"
 }
 
+test "a label fits only if it's exactly the same" {
+  column = each<Column>(:condition("insulation"), :property("insulation"), :size_name)
+  table = table_of([column], [Row { cells: [:label("PVC")], factor: 0.9 }])
+  label = each("PVC", "PVC-90", "PV", "uPVC", "pvc", " PVC", "PVC ", "P VC", "")
+  values: Map<Text, Value> = Map.of_pairs([("insulation", :label(label))])
+  size = CatalogSize { name: label, ratings: Map(), properties: values }
+
+  expect table.look_up(Situation { conditions: values, size, units: 1 })
+    == if label == "PVC" { :factor(0.9) } else { :outside }
+}
+
+test "a condition is found only by its exact name, and never among the size's properties" {
+  row = Row { cells: [:at_least(0)], factor: 0.9 }
+  name = each("Heat", "heat ", "hea", "heat 2", "area")
+  column = each<Column>(:condition(name), :units_plus(name), :property("heat"))
+  expect table_of([column], [row]).at([("heat", :number(1))]) == :undecided
+}
+
 test "a gap between rows is outside the table, and where they overlap the lower factor counts" {
   var heat = table_of(
     [:condition("heat")],
@@ -60,6 +78,12 @@ test "a table can depend on the size and on the number of units" {
   expect crowding.at([("others", :number(2))], 3) == :outside
   expect crowding.at([("others", :number(9_000_000_000_000))], Int.max_value()) == :outside
   expect crowding.at([], 2) == :undecided
+}
+
+test "units are added to the whole of a condition, with its fraction and its sign" {
+  crowding = table_of([:units_plus("others")], [Row { cells: [:between(1, 3)], factor: 0.8 }])
+  expect crowding.at([("others", :number(each(0, 1.5, 2)))]) == :factor(0.8)
+  expect crowding.at([("others", :number(each(2.5, 2.000001, -0.000001, -1)))]) == :outside
 }
 
 test "units can't be added to a label" {
