@@ -88,7 +88,51 @@ internal spec fn Demand.is_met(self, tables: [Table], situation: Situation) -> B
     and capacity.top * @required().bottom >= @required().top * capacity.bottom
 }
 
-// Whether a check's name and numbers are the right ones for this demand and situation.
+// Whether the corrections name just the tables that correct this rating, in order, with the factor
+// that each one gives.
+spec fn lists_factors(
+  corrections: [Correction],
+  rating: Str,
+  tables: [Table],
+  situation: Situation,
+) -> Bool {
+  correcting = tables.filter(table => table.corrects.has(rating))
+  corrections.size == correcting.size and every at, table in correcting {
+    corrections[at].table == table.name and corrections[at].factor.units == table.factor(situation)
+  }
+}
+
+// What someone gets who multiplies out the listed numbers by hand.
+spec fn product(nominal: Amount, corrections: [Correction]) -> Fraction {
+  last = corrections.last() else return Fraction { top: nominal.units, bottom: 1_000_000 }
+  before = product(nominal, corrections[..corrections.size - 1])
+  Fraction { top: before.top * last.factor.units, bottom: before.bottom * 1_000_000 }
+}
+
+spec fn Rating.is_right(self, demand: Demand, tables: [Table], situation: Situation) -> Bool {
+  can_be_rated(demand.rating, tables, situation)
+    and situation.size.ratings.get(demand.rating) == @nominal
+    and lists_factors(@corrections, demand.rating, tables, situation)
+    and is_exactly(@corrected, product(@nominal, @corrections))
+    and is_exactly(@corrected, corrected_rating(demand.rating, tables, situation))
+    and is_exactly(@capacity, demand.capacity(tables, situation))
+}
+
+// Whether a fault is the first thing that stops the size from being rated.
+spec fn Fault.is_right(self, rating: Str, tables: [Table], situation: Situation) -> Bool {
+  match self {
+    :no_rating(name) => name == rating and not situation.size.ratings.has(rating)
+    :outside_table(name, _) | :unusable_input(name, _) => any at, table in tables {
+      can_be_rated(rating, tables[..at], situation)
+        and table.name == name
+        and table.corrects.has(rating)
+        and not table.has_factor(situation)
+        and table.is_decided(situation) == (self is :outside_table(_, _))
+    }
+  }
+}
+
+// Whether a check's names, numbers and reason are the right ones for this demand and situation.
 internal spec fn Check.is_right(
   self,
   demand: Demand,
@@ -96,10 +140,9 @@ internal spec fn Check.is_right(
   situation: Situation,
 ) -> Bool {
   @demand == demand.name and is_exactly(@required, demand.required()) and match @outcome {
-    :rated(rating) => can_be_rated(demand.rating, tables, situation)
-      and is_exactly(rating.corrected, corrected_rating(demand.rating, tables, situation))
-      and is_exactly(rating.capacity, demand.capacity(tables, situation))
-    :disqualified(_) => not can_be_rated(demand.rating, tables, situation)
+    :rated(rating) => rating.is_right(demand, tables, situation)
+    :disqualified(fault) => not can_be_rated(demand.rating, tables, situation)
+      and fault.is_right(demand.rating, tables, situation)
   }
 }
 
@@ -115,16 +158,16 @@ internal fn Demand.check(self, tables: [Table], situation: Situation) -> Check {
 fn Demand.rate(self, tables: [Table], situation: Situation) -> Outcome {
   claim (result is :rated(_)) == can_be_rated(@rating, tables, situation)
   claim if result is :rated(rating) { rating.capacity.top() >= 0 }
-  claim if result is :rated(rating) {
-    is_exactly(rating.corrected, corrected_rating(@rating, tables, situation))
-      and is_exactly(rating.capacity, @capacity(tables, situation))
-  }
+  claim if result is :rated(rating) { rating.is_right(self, tables, situation) }
+  claim if result is :disqualified(fault) { fault.is_right(@rating, tables, situation) }
 
   nominal = situation.size.ratings.get(@rating) else return :disqualified(:no_rating(@rating))
   var corrections = List<Correction>(), corrected = Exact.of(nominal)
   for at, table in tables {
     invariant can_be_rated(@rating, tables[..at], situation) and corrected.top() >= 0
     invariant is_exactly(corrected, corrected_rating(@rating, tables[..at], situation))
+    invariant is_exactly(corrected, product(nominal, corrections))
+    invariant lists_factors(corrections, @rating, tables[..at], situation)
 
     if not table.corrects.has(@rating) { continue }
     factor = match table.look_up(situation) {

@@ -70,3 +70,20 @@ test "a size that can't be rated fails even a demand of zero, and says why" {
 test "a table for another rating doesn't matter" {
   expect demand_of("head", 20).on_pump([heat()], ambient: 99).passes()
 }
+
+test "the catalog's rating and each factor are listed as they're printed, even a factor of 1" {
+  tables = [Table { ..wear(1), name: "age" }, heat(), wear(0.123456)]
+  check = Demand { ..demand_of("flow", 1), load: :shared }.on_pump(tables, units: 3)
+  :rated(flow) = check.outcome else panic("it's rated")
+  expect flow.nominal == 100
+  expect flow.corrections.map(applied => (applied.table, applied.factor))
+    == [("age", 1), ("heat", 0.7), ("wear", 0.123456)]
+}
+
+test "the first table that has no factor is blamed, even after a factor of 0" {
+  depth = Table { ..heat(), name: "depth", columns: [:condition("depth")] }
+  expect demand_of("flow", 0).on_pump([wear(0), heat(), depth], ambient: 41).fault()
+    == :outside_table("heat", "ambient = 41")
+  expect demand_of("flow", 0).on_pump([wear(0), depth, heat()], ambient: 41).fault()
+    == :unusable_input("depth", "depth is missing")
+}

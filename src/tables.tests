@@ -110,3 +110,22 @@ test "a condition is needed only where a row might turn on it" {
 
 expect table_of([], []).at([]) == :outside
 expect table_of([], [Row { cells: [], factor: 0.8 }]).at([]) == :factor(0.8)
+
+test "what a table was asked is shown for every column, with all its digits" {
+  conditions: Map<Text, Value> =
+    Map.of_pairs([("heat", :number(-0.000001)), ("laid", :label(" Air"))])
+  size = CatalogSize {
+    name: "M",
+    ratings: Map(),
+    properties: Map.of_pairs([("area", :number(100))]),
+  }
+
+  situation = Situation { conditions, size, units: 20 }
+
+  expect table_of([:condition("heat"), :condition("laid"), :property("area")], []).inputs(situation)
+    == `heat = -0.000001, laid = " Air", area = 100`
+  expect table_of([:size_name, :units, :property("heat")], []).inputs(situation)
+    == `size = "M", units = 20, heat is missing`
+  expect table_of([:units_plus("heat"), :units_plus("laid")], []).inputs(situation)
+    == "units + heat = 19.999999, units + laid isn't a number"
+}
