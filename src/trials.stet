@@ -22,10 +22,34 @@ pub type Trial {
       @checks[@governing_at].headroom_percent() is some(least) and not other.is_below(least)
     }
   }
+  claim governs(@governing_at, @checks)
+  claim @checks[@governing_at].passes() == every check in @checks { check.passes() }
+
+// Whether one check leaves less room than another. A disqualification leaves the least, and a
+// demand of zero, which has no headroom, leaves the most.
+spec fn is_tighter(check: Check, other: Check) -> Bool {
+  if other.outcome is :disqualified(_) { return false }
+  if check.outcome is :disqualified(_) { return true }
+  own = check.headroom_percent() else return false
+  others = other.headroom_percent() else return true
+  own.is_below(others)
+}
+
+// Whether the check at this position is the first of those that leave the least room.
+spec fn governs(at: Int, checks: [Check]) -> Bool {
+  0 <= at < checks.size
+    and (every other in checks { not is_tighter(other, checks[at]) })
+    and every earlier in checks[..at] { is_tighter(checks[at], earlier) }
+}
 
 // Returns the check that decides the matter. That's the first one that disqualified the size, or
 // else the first with the least headroom. So if the option was rejected, this is a check it failed.
-pub fn Trial.governing(self) -> read Check { @checks[@governing_at] }
+pub fn Trial.governing(self) -> read Check {
+  claim identical(result, @checks[@governing_at]) and governs(@governing_at, @checks)
+  claim result.passes() == @is_adequate()
+
+  @checks[@governing_at]
+}
 
 pub fn Trial.is_adequate(self) -> Bool { @checks.all(check => check.passes()) }
 
@@ -101,6 +125,7 @@ fn find_least(slacks: [Slack]) -> Size {
   require not slacks.is_empty()
   claim result < slacks.size
   claim every other in slacks { not other.is_below(slacks[result]) }
+  claim every earlier in slacks[..result] { slacks[result].is_below(earlier) }
 
   var least: Size = 0
   for at, candidate in slacks {

@@ -31,6 +31,11 @@ test "a tie goes to the earlier demand" {
   expect trial_of([("head", 1), ("flow", 500), ("head", 15)]).governing().demand == "1"
 }
 
+test "headrooms that differ by less than any report shows don't tie" {
+  trial = trial_of([("flow", 999.999998), ("flow", 999.999999)])
+  expect trial.governing().demand == "1"
+}
+
 test "a demand of zero governs only if all are zero" {
   expect trial_of([("flow", 0), ("head", 0.000001)]).governing().demand == "1"
 
