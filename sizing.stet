@@ -45,7 +45,12 @@ pub type Selection = search.Selection
 
 // Returns the first option that meets every demand, along with each one that was rejected before
 // it. Finding no adequate option is an answer, and not a failure.
-pub fn select(request: Request) -> Selection fails BadRequest { search.first_adequate(request) }
+pub fn select(request: Request) -> Selection fails BadRequest {
+  // So all that's proved of the search is true of what a caller gets.
+  claim same as search.first_adequate
+
+  search.first_adequate(request)
+}
 
 // Shows the chosen option's corrected ratings, governing demand and headroom, and then what ruled
 // out each option before it. Figures are rounded to `places` as `Figures` describes.

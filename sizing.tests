@@ -92,3 +92,19 @@ test "crowding can cost more than another unit adds" {
   expect story(Request { ..request, unit_counts: [3, 4] })
     == "3 S (weight), 4 S (weight) => nothing"
 }
+
+test "a size that allows none of the counts is neither chosen nor listed" {
+  var request = Request { ..shelves_for(1, 1), unit_counts: [2] }
+  request.catalog[0].max_units = 1
+  request.catalog[1].max_units = 2
+  expect story(request) == " => 2 M (widest box)"
+  expect select(request).chosen?.position == 1
+}
+
+test "a row for one label doesn't rate a size whose name only starts with it" {
+  var request = shelves_for(1, 1)
+  request.catalog = [shelf("PVC-90", 40, 60), shelf("PVC ", 40, 60), shelf("PVC", 40, 60)]
+  rows = [Row { cells: [:label("PVC")], factor: 1 }]
+  request.tables = [Table { name: "heat", corrects: ["load"], columns: [:size_name], rows }]
+  expect story(request) == "1 PVC-90 (weight), 1 PVC  (weight) => 1 PVC (weight)"
+}

@@ -15,6 +15,10 @@ pub data Selection {
 fn situation_of(request: Request, option: Option) -> Situation {
   require option.position < request.catalog.size
 
+  // The claims below call this too, so they'd share a slip in it.
+  claim identical(result.conditions, request.conditions)
+  claim identical(result.size, request.catalog[option.position]) and result.units == option.units
+
   size = request.catalog[option.position]
   Situation { conditions: request.conditions, size, units: option.units }
 }
@@ -69,6 +73,15 @@ pub fn first_adequate(request: Request) -> Selection fails BadRequest {
     every option: Option {
       if option.is_allowed(request) and is_preferred(request, option, result.chosen) {
         any trial in result.rejected { option_of(trial) == option }
+      }
+    }
+  }
+
+  // They're in the order of preference, so none is listed twice.
+  claim if succeeds {
+    every later, trial in result.rejected {
+      every earlier in result.rejected[..later] {
+        option_of(earlier).comes_before(option_of(trial), request.prefer)
       }
     }
   }
