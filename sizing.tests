@@ -108,3 +108,34 @@ test "a row for one label doesn't rate a size whose name only starts with it" {
   request.tables = [Table { name: "heat", corrects: ["load"], columns: [:size_name], rows }]
   expect story(request) == "1 PVC-90 (weight), 1 PVC  (weight) => 1 PVC (weight)"
 }
+
+test "the largest numbers and unit counts give an exact answer" {
+  largest = Amount(Number.units(Int.max_value()))
+  request = Request {
+    catalog: [shelf("S", largest, 1)],
+    tables: [
+      Table {
+        name: "crowding",
+        corrects: ["load"],
+        columns: [:units_plus("others")],
+        rows: [Row { cells: [:above(largest)], factor: largest }],
+      },
+    ],
+    conditions: Map.of_pairs([
+      ("others", :number(each<Number>(largest, Number.units(Int.min_value())))),
+    ]),
+    demands: [
+      Demand {
+        name: "weight",
+        rating: "load",
+        amount: largest,
+        margin_percent: largest,
+        load: :shared,
+      },
+    ],
+    unit_counts: [Int.max_value()],
+  }
+
+  headroom = select(request).chosen?.governing().headroom_percent() else panic("it's adequate")
+  expect "{headroom.round_down(0)}" == "92233720367547758069910"
+}

@@ -47,6 +47,10 @@ spec fn is_preferred(request: Request, option: Option, chosen: Trial?) -> Bool {
 }
 
 pub fn first_adequate(request: Request) -> Selection fails BadRequest {
+  // Every request gets an answer or a refusal. The only recursion is in `big`, which multiplies
+  // long numbers by halves.
+  claim never panics except ["deep recursion"]
+  claim terminates
   claim succeeds == request.is_valid()
 
   // What's chosen suffices, and nothing that would be preferred to it does.
