@@ -74,8 +74,43 @@ spec fn is_valid_table(table: Table, catalog: [CatalogSize]) -> Bool {
     }
 }
 
+// Whether a request really has this mistake, in the place that it names.
+internal spec fn Request.has_mistake(self, mistake: BadRequest) -> Bool {
+  match mistake {
+    :no_demands => @demands.is_empty()
+    :no_unit_counts => @unit_counts.is_empty()
+    :repeated_size(name) => is_repeated(name, @catalog.map(size => size.name))
+    :repeated_demand(name) => is_repeated(name, @demands.map(demand => demand.name))
+    :repeated_table(name) => is_repeated(name, @tables.map(table => table.name))
+    :corrects_nothing(_)
+      | :unknown_rating(_, _)
+      | :wrong_cell_count(_, _)
+      | :empty_range(_, _) => any table in @tables { is_mistake_in(table, @catalog, mistake) }
+  }
+}
+
+spec fn is_repeated(name: Str, names: [Text]) -> Bool { names.count_of(name) >= 2 }
+
+spec fn is_mistake_in(table: Table, catalog: [CatalogSize], mistake: BadRequest) -> Bool {
+  match mistake {
+    :corrects_nothing(name) => name == table.name and table.corrects.is_empty()
+    :unknown_rating(name, rating) => name == table.name
+      and table.corrects.has(rating)
+      and every size in catalog { not size.ratings.has(rating) }
+    :wrong_cell_count(name, row) => name == table.name
+      and 1 <= row <= table.rows.size
+      and table.rows[row - 1].cells.size != table.columns.size
+    :empty_range(name, row) => name == table.name
+      and 1 <= row <= table.rows.size
+      and table.rows[row - 1].cells.any(cell => is_empty_range(cell))
+    :no_demands | :no_unit_counts | :repeated_size(_) | :repeated_demand(_) | :repeated_table(_) =>
+      false
+  }
+}
+
 internal fn Request.validate(self) fails BadRequest {
   claim succeeds == @is_valid()
+  claim if fails mistake { @has_mistake(mistake) }
 
   if @demands.is_empty() { fail :no_demands }
   if @unit_counts.is_empty() { fail :no_unit_counts }
@@ -87,9 +122,12 @@ internal fn Request.validate(self) fails BadRequest {
 
 fn first_repeat(names: [Text]) -> Text? {
   claim (result is none) == are_distinct(names)
+  claim if result is some(name) { is_repeated(name, names) }
 
   var seen = Set<Text>()
-  for name in names {
+  for at, name in names {
+    invariant every other: Text { seen.has(other) == names[..at].has(other) }
+
     if not seen.add(name) { return name }
   }
 
@@ -98,6 +136,7 @@ fn first_repeat(names: [Text]) -> Text? {
 
 fn validate_table(table: Table, catalog: [CatalogSize]) fails BadRequest {
   claim succeeds == is_valid_table(table, catalog)
+  claim if fails mistake { is_mistake_in(table, catalog, mistake) }
 
   if table.corrects.is_empty() { fail :corrects_nothing(table.name) }
 
@@ -115,6 +154,15 @@ fn validate_table(table: Table, catalog: [CatalogSize]) fails BadRequest {
 }
 
 fn is_empty_range(cell: Cell) -> Bool {
+  // What's refused covers no number, and a range that's accepted covers one of its own ends.
+  claim if result {
+    cell is not :label(_) and every n: i128 { not cell.has_number(n) }
+  }
+
+  claim if cell is :between(low, high) | :above_up_to(low, high) | :from_below(low, high) {
+    result or cell.has_number(low.units) or cell.has_number(high.units)
+  }
+
   match cell {
     :between(low, high) => low > high
     :above_up_to(low, high) | :from_below(low, high) => low >= high

@@ -55,3 +55,21 @@ test "a range can't be empty" {
   request.tables[0].rows[0].cells[0] = each(:between(6, 5), :above_up_to(5, 5), :from_below(5, 5))
   expect request.complaint() == `row 1 of table "age" has a range with nothing in it`
 }
+
+test "a range with one number in it isn't empty" {
+  var request = valid_request()
+  request.tables[0].rows[0].cells[0] = each(:above_up_to(5, 5.000001), :from_below(5, 5.000001))
+  expect request.complaint() == "none"
+}
+
+test "names that differ only in case or spaces are different names" {
+  var request = valid_request()
+  request.catalog.push(CatalogSize { ..request.catalog[0], name: each("s", "S ") })
+  request.demands.push(Demand { ..request.demands[0], name: each("Books", " books") })
+  request.tables.push(Table { ..request.tables[0], name: each("Age", "age ") })
+  expect request.complaint() == "none"
+
+  rating = each("Load", "load ", "loa")
+  request.tables[1].corrects = [rating]
+  expect request.validate() fails :unknown_rating(_, _)
+}

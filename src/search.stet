@@ -52,6 +52,7 @@ pub fn first_adequate(request: Request) -> Selection fails BadRequest {
   claim never panics except ["deep recursion"]
   claim terminates
   claim succeeds == request.is_valid()
+  claim if fails mistake { request.has_mistake(mistake) }
 
   // What's chosen suffices, and nothing that would be preferred to it does.
   claim if succeeds and result.chosen is some(chosen) {
