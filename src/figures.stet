@@ -30,6 +30,16 @@ pub fn Figures.of(check: Check, places: Places) -> Figures? {
     check.headroom_percent() is some(exact) and headroom.is_floor_of(exact)
   }
 
+  // No figure is left out, and each has the places that were asked for.
+  claim if result is some(shown) {
+    shown.corrected.places == places
+      and shown.capacity.places == places
+      and shown.required.places == places
+      and shown.spare.places == places
+      and (shown.headroom_percent is none) == (check.required.top() <= 0)
+      and not (shown.headroom_percent is some(headroom) and headroom.places != places)
+  }
+
   // However small a shortfall is, it shows.
   claim if result is some(shown) and not check.passes() {
     shown.capacity.places == shown.required.places

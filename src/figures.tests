@@ -1,4 +1,4 @@
-import ./checks { Rating }
+import ./checks { Outcome, Rating }
 import ./numbers { Amount, Exact }
 
 // Lists the capacity, what's required, what's spare and the headroom, to two places.
@@ -14,6 +14,11 @@ fn shown(nominal: Amount, required: Amount) -> Text {
 expect shown(5, 3) == "5.00 3.00 2.00 66.66"
 expect shown(1, 3) == "1.00 3.00 -2.00 -66.67"
 expect shown(5, 0) == "5.00 0.00 5.00 none"
+
+test "a size that's disqualified has no figures" {
+  outcome: Outcome = :disqualified(:no_rating("flow"))
+  expect Figures.of(Check { demand: "duty", required: Exact.of(1), outcome }, 2) is none
+}
 
 test "the least shortfall shows" {
   expect shown(99.999999, 100) == "99.99 100.00 -0.01 -0.01"

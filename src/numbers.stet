@@ -127,11 +127,40 @@ fn Exact.round(self, places: Places, rounding: Round) -> Rounded {
   Rounded { steps, places }
 }
 
+// Reads a decimal that has just this many places, as a number of its smallest steps.
+internal spec fn steps_in(text: [u8], places: Places) -> Int? {
+  if places == 0 { return parsed_int(text) }
+  point = text.size - places - 1
+  if point <= 0 or text[point] != '.' { return none }
+  parsed_int(text[..point] + text[point + 1..])
+}
+
 Rounded is Shown {
   fn text(self) -> Text {
+    claim steps_in(result, @places) == @steps.value()
+
     sign = if @steps.negative { "-" } else { "" }
     digits = @steps.magnitude.decimal().pad_start(Int(@places) + 1, '0')
     if @places == 0 { return "{sign}{digits}" }
-    "{sign}{digits.first_bytes(digits.size - @places)}.{digits.last_bytes(@places)}"
+    text = "{sign}{digits.first_bytes(digits.size - @places)}.{digits.last_bytes(@places)}"
+
+    // Without its point, the text is the number of steps with leading zeros.
+    spec point = text.size - @places - 1
+    spec width = sign.size + @places + 1
+    prove text[..point] + text[point + 1..] == sign.bytes + digits.bytes
+    spec unpadded = decimal(@steps.magnitude.value())
+    prove every c in unpadded { '0' <= c <= '9' }
+    proof one_char_per_digit(unpadded)
+    prove digits.bytes == repeated_byte('0', @places + 1 - unpadded.size) + unpadded
+    prove sign.bytes + digits.bytes == zero_padded(@steps.value(), width)
+    proof int_reads_back(@steps.value(), width)
+    text
   }
+}
+
+proof fn one_char_per_digit(digits: [u8]) {
+  require every c in digits { '0' <= c <= '9' }
+  claim digits.char_count() == digits.size
+
+  if not digits.is_empty() { one_char_per_digit(digits[..digits.size - 1]) }
 }

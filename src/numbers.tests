@@ -27,3 +27,13 @@ test "a rounded number prints as std's decimals do" (steps: Int, places: decimal
   rounded = Rounded { steps: Integer.from_int(steps), places: Places(places) }
   expect "{rounded}" == decimal.text(steps, places)
 }
+
+test "a number prints with the most places that there can be" {
+  expect "{Exact.of(-0.5).round_down(255)}" == "-0.5{"0".repeat(254)}"
+}
+
+test "a number is read exactly or not at all, and an amount can't be negative" {
+  expect Number.read("-2.000001") == Number.units(-2_000_001)
+  expect Number.read(each("2.0000001", "9300000000000", "two")) is none
+  expect Amount.of(Number.units(0)) is not none and Amount.of(Number.units(-1)) is none
+}
