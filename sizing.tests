@@ -139,3 +139,15 @@ test "the largest numbers and unit counts give an exact answer" {
   headroom = select(request).chosen?.governing().headroom_percent() else panic("it's adequate")
   expect "{headroom.round_down(0)}" == "92233720367547758069910"
 }
+
+test "both reports use the places that are asked for, or else two" {
+  selection = select(shelves_for(60.123456, 1))
+  small = selection.rejected[0]
+  expect trial_report(small).contains("has 40.00 and needs 60.13 (-33.48% headroom)")
+  expect trial_report(small, 0).contains("has 40 and needs 61 (-34% headroom)")
+  expect trial_report(small, 4).contains("has 40.0000 and needs 60.1235 (-33.4703% headroom)")
+
+  expect report(selection).contains("has 80.00 and needs 60.13 (33.05% headroom)")
+  expect report(selection, 0).contains("has 80 and needs 61 (33% headroom)")
+  expect report(selection, 0).contains("has 40 and needs 61 (-34% headroom)")
+}

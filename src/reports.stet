@@ -1,9 +1,10 @@
 // Lays out an answer as plain text.
 
+import big
 import unicode
 import ./checks { Check, Fault, Rating }
 import ./figures { Figures }
-import ./numbers { Amount, Places }
+import ./numbers { Amount, Exact, Places, steps_in }
 import ./search { Selection }
 import ./trials { Trial }
 
@@ -39,7 +40,35 @@ fn option_name(trial: Trial) -> Text {
   if trial.units == 1 { trial.size } else { "{trial.units} × {trial.size}" }
 }
 
+// Whether someone who reads this text gets the greatest such decimal that isn't above `exact`.
+spec fn reads_as_floor(text: [u8], exact: Exact, places: Places) -> Bool {
+  steps = steps_in(text, places) else return false
+  steps * exact.bottom() <= exact.top() * big.power(10, places) < (steps + 1) * exact.bottom()
+}
+
+// Whether they get the least one that isn't below it.
+spec fn reads_as_ceiling(text: [u8], exact: Exact, places: Places) -> Bool {
+  steps = steps_in(text, places) else return false
+  (steps - 1) * exact.bottom() < exact.top() * big.power(10, places) <= steps * exact.bottom()
+}
+
 fn row_of(check: Check, places: Places) -> List<Text> {
+  claim result.size == 7 and result[0] == check.demand
+
+  // What's required is never understated, even where the size was disqualified.
+  claim reads_as_ceiling(result[4], check.required, places)
+  claim if check.outcome is :rated(rating) {
+    reads_as_floor(result[2], rating.corrected, places)
+      and reads_as_floor(result[3], rating.capacity, places)
+      and check.spare() is some(spare)
+      and reads_as_floor(result[5], spare, places)
+  }
+
+  claim if check.headroom_percent() is some(headroom) {
+    result[6].ends_with("%")
+      and reads_as_floor(result[6].bytes[..result[6].size - 1], headroom, places)
+  }
+
   match check.outcome {
     :disqualified(fault) => {
       [check.demand, fault_text(fault), "-", "-", "{check.required.round_up(places)}", "-", "-"]
@@ -60,6 +89,10 @@ fn row_of(check: Check, places: Places) -> List<Text> {
 }
 
 fn reason(check: Check, places: Places) -> Text {
+  claim if Figures.of(check, places) is some(shown) {
+    result.starts_with("has {shown.capacity} and needs {shown.required}")
+  }
+
   if check.outcome is :disqualified(fault) { return fault_text(fault) }
   shown = figures_of(check, places)
   headroom = shown.headroom_percent.map(percent => " ({percent}% headroom)") else ""

@@ -59,6 +59,27 @@ test "a report says when nothing is adequate" {
   expect of_selection(Selection { chosen: none, rejected: [] }, 2) == "No option is adequate.\n"
 }
 
+test "what a disqualified size would have needed is rounded up" {
+  expect row_of(pumps(15.000001).rejected[each(0, 1, 2)].checks[0], 1)[4] == "16.6"
+}
+
+test "a report's reasons and rows both round against the option" {
+  expect of_trial(pumps(8.352273).rejected[3], 3) == """
+    D
+    Governing demand: peak, has 9.187 and needs 9.188 (-0.001% headroom)
+
+    Demand  Rating and corrections  Corrected  Capacity  Required   Spare  Headroom
+    peak    10.5 × 0.875 (wear)         9.187     9.187     9.188  -0.001   -0.001%
+    lift    30                         30.000    30.000     0.000  30.000         -
+
+    """
+}
+
+test "a demand of zero that governs has no headroom to show" {
+  expect reason(pumps(0).chosen?.governing() else panic("D is adequate"), 1)
+    == "has 9.1 and needs 0.0"
+}
+
 test "a disqualified size still shows the ratings that it has" {
   expect of_trial(pumps(15).rejected[2], 1) == """
     C
