@@ -1,9 +1,11 @@
-// Compares the package with a plain model on many small requests. Their ratings and demands are
-// whole, and their factors are in tenths, so the model can work in ordinary integers.
+// Compares the package with a plain model on many small requests. The model has its own fractions,
+// and calls nothing of the package's.
 
+import big { Integer }
 import random { Rng }
 import sizing {
-  Amount, CatalogSize, Cell, Column, Demand, Number, Request, Row, Table, Trial, Units, Value,
+  Amount, CatalogSize, Cell, Check, Column, Demand, Figures, Number, Places, Request, Row, Table,
+  Trial, Units, Value,
 }
 
 fn value_in(column: Column, request: Request, size: CatalogSize, units: Int) -> Value? {
@@ -44,64 +46,143 @@ fn fit(cell: Cell, value: Value?) -> Fit {
   if is_outside { :no } else { :yes }
 }
 
-// Returns what an option has and what a demand needs, on one scale, or none if it's disqualified.
-fn has_and_needs(demand: Demand, request: Request, size: CatalogSize, units: Int) -> (Int, Int)? {
-  var has = (try size.ratings.get(demand.rating)).to_int(:down) * 100
-  var needs = demand.amount.to_int(:down) * (100 + demand.margin_percent.to_int(:down))
-  if demand.load is :shared { has *= units }
+// The bottom is always positive.
+data Fraction { top: Integer, bottom: Integer }
 
+fn fraction(top: Int, bottom: Int = 1) -> Fraction {
+  Fraction { top: Integer.from_int(top), bottom: Integer.from_int(bottom) }
+}
+
+fn fraction_of(number: Number) -> Fraction { fraction(number.units, 1_000_000) }
+
+fn Fraction.times(self, other: Fraction) -> Fraction {
+  Fraction { top: @top.mul(other.top), bottom: @bottom.mul(other.bottom) }
+}
+
+fn Fraction.plus(self, other: Fraction) -> Fraction {
+  top = @top.mul(other.bottom).add(other.top.mul(@bottom))
+  Fraction { top, bottom: @bottom.mul(other.bottom) }
+}
+
+fn Fraction.negated(self) -> Fraction { Fraction { top: @top.neg(), bottom: @bottom } }
+
+fn Fraction.inverse(self) -> Fraction { Fraction { top: @bottom, bottom: @top } }
+
+fn Fraction.is_below(self, other: Fraction) -> Bool { @plus(other.negated()).top.negative }
+
+// Prints the number by long division. If that leaves something over, `up` says which way to go.
+fn Fraction.shown(self, places: Places, up: Bool = false) -> Text {
+  scale = Integer.from_int(10).pow(places)
+  division = @top.mul(scale).div_rem_floor(@bottom) else panic("the bottom is positive")
+  steps = division.quotient.add_int(Int(up and not division.remainder.is_zero()))
+  var text = steps.abs().decimal().pad_start(Int(places) + 1, '0')
+  if places > 0 { text.insert(text.size - places, ".") }
+  if steps.negative { "-{text}" } else { text }
+}
+
+data Working { nominal: Amount, factors: List<(Text, Amount)>, corrected: Fraction, has: Fraction }
+
+// Fails with the reason if the size is disqualified.
+type Disqualified { why: Text }
+
+fn working(demand: Demand, request: Request, size: CatalogSize, units: Int) -> Working {
+  nominal = size.ratings.get(demand.rating) else fail Disqualified { why: "no {demand.rating}" }
+  var factors = List<(Text, Amount)>(), corrected = fraction_of(nominal)
   for table in request.tables.filter(table => table.corrects.has(demand.rating)) {
-    var tenths = List<Int>()
+    var found = List<Amount>()
     for row in table.rows {
       fits = List.filled_by(row.cells.size, at => {
         fit(row.cells[at], value_in(table.columns[at], request, size, units))
       })
 
       if fits.has(:no) { continue }
-      if fits.has(:maybe) { return none }
-      tenths.push(row.factor.units / 100_000)
+      if fits.has(:maybe) { fail Disqualified { why: "in doubt in {table.name}" } }
+      found.push(row.factor)
     }
 
-    has *= try tenths.min()
-    needs *= 10
+    factor = found.min() else fail Disqualified { why: "outside {table.name}" }
+    factors.push((table.name, factor))
+    corrected = corrected.times(fraction_of(factor))
   }
 
-  (has, needs)
+  has = if demand.load is :shared { corrected.times(fraction(units)) } else { corrected }
+  Working { nominal, factors, corrected, has }
 }
 
-// `headroom` is in whole percent, rounded down.
-data Verdict { size: Text, units: Int, is_adequate: Bool, governing: Text, headroom: Int? }
+// All that a caller can learn about one check. `figures` is in the order of a report's columns.
+data Finding { demand: Text, passes: Bool, basis: Basis, figures: List<Text> }
 
-fn verdict_on(request: Request, size: CatalogSize, units: Int) -> Verdict {
-  var verdict = Verdict {
-    size: size.name,
-    units,
-    is_adequate: true,
-    governing: "a",
-    headroom: none,
+type Basis = rated(nominal: Amount, factors: List<(Text, Amount)>) | disqualified(Text)
+
+// Also returns what the option has as a multiple of what it needs, if it needs anything. That's -1
+// if it's disqualified, which is less than any shortfall.
+fn finding_on(
+  demand: Demand,
+  request: Request,
+  size: CatalogSize,
+  units: Int,
+  places: Places,
+) -> (Finding, Fraction?) {
+  amount = fraction_of(demand.amount)
+  needs = amount.plus(amount.times(fraction_of(demand.margin_percent)).times(fraction(1, 100)))
+  required = needs.shown(places, up: true)
+  found = working(demand, request, size, units) catch problem {
+    basis: Basis = :disqualified(problem.why)
+    figures: List<Text> = ["-", "-", required, "-", "-"]
+    return (Finding { demand: demand.name, passes: false, basis, figures }, fraction(-1))
   }
 
-  var worst = (1, 0)
-  for demand in request.demands {
-    (has, needs) = has_and_needs(demand, request, size, units)
-      else return Verdict { ..verdict, is_adequate: false, governing: demand.name, headroom: none }
+  multiple: Fraction? = if demand.amount > 0 { found.has.times(needs.inverse()) } else { none }
+  headroom = multiple.map(times => times.plus(fraction(-1)).times(fraction(100)))
+  finding = Finding {
+    demand: demand.name,
+    passes: not found.has.is_below(needs),
+    basis: :rated(found.nominal, found.factors),
+    figures: [
+      found.corrected.shown(places),
+      found.has.shown(places),
+      required,
+      found.has.plus(needs.negated()).shown(places),
+      headroom.map(percent => "{percent.shown(places)}%") else "-",
+    ],
+  }
 
-    if has < needs { verdict.is_adequate = false }
-    if has * worst.1 < worst.0 * needs {
-      worst = (has, needs)
-      verdict.governing = demand.name
-      verdict.headroom = (100 * has).floor_div(needs) - 100
+  (finding, multiple)
+}
+
+data Verdict {
+  size: Text,
+  position: Int,
+  units: Int,
+  is_adequate: Bool,
+  findings: List<Finding>,
+  governing: Finding,
+}
+
+fn verdict_on(request: Request, position: Size, units: Int, places: Places) -> Verdict {
+  size = request.catalog[position]
+  var findings = List<Finding>(), governing_at = 0, least: Fraction? = none
+  for at, demand in request.demands {
+    (finding, multiple) = finding_on(demand, request, size, units, places)
+    findings.push(finding)
+    if multiple is some(times) and (least.map(so_far => times.is_below(so_far)) else true) {
+      least = times
+      governing_at = at
     }
   }
 
-  verdict
+  is_adequate = findings.all(finding => finding.passes)
+  governing = findings[governing_at]
+  Verdict { size: size.name, position, units, is_adequate, findings, governing }
 }
 
-fn modeled(request: Request) -> List<Verdict> {
+fn modeled(request: Request, places: Places) -> List<Verdict> {
   var verdicts = List<Verdict>()
-  for size in request.catalog {
+  for position, size in request.catalog {
     for units in 1..=(size.max_units else 4) {
-      if request.unit_counts.has(units) { verdicts.push(verdict_on(request, size, units)) }
+      if request.unit_counts.has(units) {
+        verdicts.push(verdict_on(request, position, units, places))
+      }
     }
   }
 
@@ -110,16 +191,86 @@ fn modeled(request: Request) -> List<Verdict> {
   verdicts
 }
 
-fn verdict_of(trial: Trial, is_adequate: Bool) -> Verdict {
-  governing = trial.governing()
-  headroom = governing.headroom_percent()?.round_down(0).steps.to_int()
+fn finding_of(check: Check, places: Places) -> Finding {
+  basis: Basis = match check.outcome {
+    :rated(rating) =>
+      :rated(rating.nominal, rating.corrections.map(applied => (applied.table, applied.factor)))
+    :disqualified(:no_rating(rating)) => :disqualified("no {rating}")
+    :disqualified(:outside_table(table, _)) => :disqualified("outside {table}")
+    :disqualified(:unusable_input(table, _)) => :disqualified("in doubt in {table}")
+  }
+
+  figures: List<Text> = match Figures.of(check, places) {
+    some(shown) => [
+      "{shown.corrected}",
+      "{shown.capacity}",
+      "{shown.required}",
+      "{shown.spare}",
+      shown.headroom_percent.map(percent => "{percent}%") else "-",
+    ]
+    none => ["-", "-", "{check.required.round_up(places)}", "-", "-"]
+  }
+
+  Finding { demand: check.demand, passes: check.passes(), basis, figures }
+}
+
+fn verdict_of(trial: Trial, places: Places) -> Verdict {
   Verdict {
     size: trial.size,
+    position: trial.position,
     units: trial.units,
-    is_adequate,
-    governing: governing.demand,
-    headroom,
+    is_adequate: trial.is_adequate(),
+    findings: trial.checks.map(check => finding_of(check, places)),
+    governing: finding_of(trial.governing(), places),
   }
+}
+
+// Whether a line of a report ends with the model's figures for the governing demand.
+fn gives_reason(line: Str, finding: Finding) -> Bool {
+  [_, has, needs, _, headroom] = finding.figures else panic("there are five figures")
+  if finding.basis is :disqualified(_) { return not line.contains("needs") }
+  line.ends_with(
+    if headroom == "-" {
+      " has {has} and needs {needs}"
+    } else {
+      " has {has} and needs {needs} ({headroom} headroom)"
+    }
+  )
+}
+
+// Whether a report starts with the model's figures for an option.
+fn shows(report: Str, verdict: Verdict) -> Bool {
+  lines = report.lines()
+  gives_reason(lines[1], verdict.governing)
+    and List
+      .filled_by(verdict.findings.size, at => {
+        lines[4 + at].words().list().last_items(5).join(" ")
+          == verdict.findings[at].figures.join(" ")
+      })
+      .all(is_same => is_same)
+}
+
+// Compares the answer to a request, and the reports of it, with the model's, which it returns.
+fn compare(seed: u64, request: Request, places: Places) -> List<Verdict> {
+  verdicts = modeled(request, places)
+  selection = sizing.select(request)
+  var trials = copy selection.rejected
+  if selection.chosen is some(chosen) { trials.push(chosen) }
+  expect (seed, trials.map(trial => verdict_of(trial, places))) == (seed, verdicts)
+  expect (selection.chosen is not none) == verdicts.any(verdict => verdict.is_adequate)
+
+  report = sizing.report(selection, places)
+  expect report.starts_with("Chosen") == (selection.chosen is not none)
+  if selection.chosen is not none { expect shows(report, verdicts[verdicts.size - 1]) }
+  for at, line in report.lines().last_items(selection.rejected.size) {
+    expect gives_reason(line, verdicts[at].governing)
+  }
+
+  if not trials.is_empty() {
+    expect shows(sizing.trial_report(trials[0], places), verdicts[0])
+  }
+
+  verdicts
 }
 
 fn pick<T: Copy + Owned>(edit rng: Rng, choices: [T]) -> T { choices[rng.below(choices.size)] }
@@ -198,17 +349,11 @@ fn random_request(seed: u64) -> Request {
 test "the package agrees with the model" {
   var chosen_later = 0, exact_fits = 0
   for seed in 0..5000 {
-    request = random_request(u64(seed))
-    selection = sizing.select(request)
-    var verdicts = selection.rejected.map(trial => verdict_of(trial, false))
-    if selection.chosen is some(chosen) {
-      verdicts.push(verdict_of(chosen, true))
+    verdicts = compare(u64(seed), random_request(u64(seed)), Places(seed % 4))
+    if verdicts.last() is some(last) and last.is_adequate {
       if verdicts.size > 1 { chosen_later += 1 }
-      if verdict_of(chosen, true).headroom == 0 { exact_fits += 1 }
+      if last.governing.figures[4].without_trailing_zeros() == "0%" { exact_fits += 1 }
     }
-
-    expect (seed, verdicts) == (seed, modeled(request))
-    expect sizing.report(selection).starts_with("Chosen") == (selection.chosen is not none)
   }
 
   // The requests would show little if they never came close.
