@@ -1,5 +1,5 @@
-// Compares the package with a plain model on many small requests. The model has its own fractions,
-// and calls nothing of the package's.
+// Compares the package with a plain model on many requests. The model has its own fractions, and
+// calls nothing of the package's.
 
 import big { Integer }
 import random { Rng }
@@ -7,6 +7,7 @@ import sizing {
   Amount, CatalogSize, Cell, Check, Column, Demand, Figures, Number, Places, Request, Row, Table,
   Trial, Units, Value,
 }
+import ./awkward
 
 fn value_in(column: Column, request: Request, size: CatalogSize, units: Int) -> Value? {
   match column {
@@ -179,8 +180,8 @@ fn verdict_on(request: Request, position: Size, units: Int, places: Places) -> V
 fn modeled(request: Request, places: Places) -> List<Verdict> {
   var verdicts = List<Verdict>()
   for position, size in request.catalog {
-    for units in 1..=(size.max_units else 4) {
-      if request.unit_counts.has(units) {
+    for units in Set.of(request.unit_counts).keys().sorted() {
+      if units <= (size.max_units else units) {
         verdicts.push(verdict_on(request, position, units, places))
       }
     }
@@ -346,7 +347,7 @@ fn random_request(seed: u64) -> Request {
   }
 }
 
-test "the package agrees with the model" {
+test "the package agrees with the model on small whole numbers, which often tie" {
   var chosen_later = 0, exact_fits = 0
   for seed in 0..5000 {
     verdicts = compare(u64(seed), random_request(u64(seed)), Places(seed % 4))
@@ -359,3 +360,49 @@ test "the package agrees with the model" {
   // The requests would show little if they never came close.
   expect chosen_later > 500 and exact_fits > 50
 }
+
+// Moves some demands to the most that one option can meet, or a millionth beyond it.
+fn tighten(edit request: Request, edit rng: Rng) {
+  size = pick(edit rng, request.catalog)
+  units = pick(edit rng, request.unit_counts)
+  for at in 0..request.demands.size {
+    demand = request.demands[at]
+    found = working(demand, request, size, units) catch _ { continue }
+    margin = fraction(1).plus(fraction_of(demand.margin_percent).times(fraction(1, 100)))
+    most = Number.read(found.has.times(margin.inverse()).shown(6)) else continue
+    if rng.chance(0.3) { continue }
+    request.demands[at].amount = Amount(most + pick<Number>(edit rng, [0, 0, 0.000001]))
+  }
+}
+
+fn compare_awkward(seed: u64) -> List<Verdict> {
+  var rng = random.new(seed)
+  var request = awkward.request(edit rng)
+  if rng.chance(0.5) { tighten(edit request, edit rng) }
+  compare(seed, request, pick<Places>(edit rng, [0, 1, 2, 3, 6, 9, 50]))
+}
+
+test "the package agrees with the model on awkward requests" {
+  var seen = Map<Text, Int>()
+  for seed in 0..5000 {
+    for at, verdict in compare_awkward(u64(seed)) {
+      if verdict.is_adequate and at > 0 { seen.increment("chosen later") }
+      if verdict.is_adequate and verdict.units > 1 { seen.increment("chosen in parallel") }
+      match verdict.governing.basis {
+        :disqualified(why) => seen.increment(why.cut(' ').0)
+        :rated(_, factors) => {
+          if factors.size > 2 { seen.increment("many factors") }
+          spare = verdict.governing.figures[3]
+          if spare.starts_with("0.000000") { seen.increment("only just passes") }
+          if spare.starts_with("-0.000000") { seen.increment("only just fails") }
+        }
+      }
+    }
+  }
+
+  // The requests would show little unless each of the eight things above came up often.
+  expect seen.size == 8 and seen.all((_, count) => count > 100)
+}
+
+// `stet test --for 5m` goes on to new requests here.
+test "the package agrees with the model on any seed" (seed: u64) { _ = compare_awkward(seed) }
