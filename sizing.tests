@@ -151,3 +151,6 @@ test "both reports use the places that are asked for, or else two" {
   expect report(selection, 0).contains("has 80 and needs 61 (33% headroom)")
   expect report(selection, 0).contains("has 40 and needs 61 (-34% headroom)")
 }
+
+// No units at all would meet any demand that each unit has to meet alone.
+expect Units.of(each(0, -1)) is none and Units.of(1) is not none

@@ -3,9 +3,10 @@
 
 import big { Integer }
 import random { Rng }
+import unicode
 import sizing {
-  Amount, CatalogSize, Cell, Check, Column, Demand, Figures, Number, Places, Request, Row, Table,
-  Trial, Units, Value,
+  Amount, CatalogSize, Cell, Check, Column, Demand, Fault, Figures, Number, Places, Request, Row,
+  Table, Trial, Units, Value,
 }
 import ./awkward
 
@@ -20,6 +21,30 @@ fn value_in(column: Column, request: Request, size: CatalogSize, units: Int) -> 
       :number(others + Number(units))
     }
   }
+}
+
+fn plain(number: Number) -> Text { fraction_of(number).shown(6).without_trailing_zeros() }
+
+// Describes what a table is asked about an option.
+fn inputs_of(table: Table, request: Request, size: CatalogSize, units: Int) -> Text {
+  var inputs = List<Text>()
+  for column in table.columns {
+    name = match column {
+      :condition(named) | :property(named) => named
+      :size_name => "size"
+      :units => "units"
+      :units_plus(named) => "units + {named}"
+    }
+
+    is_added_to_label = column is :units_plus(named) and request.conditions.has(named)
+    inputs.push(match value_in(column, request, size, units) {
+      some(:number(number)) => "{name} = {plain(number)}"
+      some(:label(text)) => "{name} = \"{text}\""
+      none => if is_added_to_label { "{name} isn't a number" } else { "{name} is missing" }
+    })
+  }
+
+  inputs.join(", ")
 }
 
 type Fit = no | maybe | yes
@@ -84,12 +109,11 @@ fn Fraction.shown(self, places: Places, up: Bool = false) -> Text {
 data Working { nominal: Amount, factors: List<(Text, Amount)>, corrected: Fraction, has: Fraction }
 
 // Fails with the reason if the size is disqualified.
-type Disqualified { why: Text }
-
 fn working(demand: Demand, request: Request, size: CatalogSize, units: Int) -> Working {
-  nominal = size.ratings.get(demand.rating) else fail Disqualified { why: "no {demand.rating}" }
+  nominal = size.ratings.get(demand.rating) else fail Fault.no_rating(demand.rating)
   var factors = List<(Text, Amount)>(), corrected = fraction_of(nominal)
   for table in request.tables.filter(table => table.corrects.has(demand.rating)) {
+    inputs = inputs_of(table, request, size, units)
     var found = List<Amount>()
     for row in table.rows {
       fits = List.filled_by(row.cells.size, at => {
@@ -97,11 +121,11 @@ fn working(demand: Demand, request: Request, size: CatalogSize, units: Int) -> W
       })
 
       if fits.has(:no) { continue }
-      if fits.has(:maybe) { fail Disqualified { why: "in doubt in {table.name}" } }
+      if fits.has(:maybe) { fail Fault.unusable_input(table.name, inputs) }
       found.push(row.factor)
     }
 
-    factor = found.min() else fail Disqualified { why: "outside {table.name}" }
+    factor = found.min() else fail Fault.outside_table(table.name, inputs)
     factors.push((table.name, factor))
     corrected = corrected.times(fraction_of(factor))
   }
@@ -113,7 +137,7 @@ fn working(demand: Demand, request: Request, size: CatalogSize, units: Int) -> W
 // All that a caller can learn about one check. `figures` is in the order of a report's columns.
 data Finding { demand: Text, passes: Bool, basis: Basis, figures: List<Text> }
 
-type Basis = rated(nominal: Amount, factors: List<(Text, Amount)>) | disqualified(Text)
+type Basis = rated(nominal: Amount, factors: List<(Text, Amount)>) | disqualified(Fault)
 
 // Also returns what the option has as a multiple of what it needs, if it needs anything. That's -1
 // if it's disqualified, which is less than any shortfall.
@@ -127,8 +151,8 @@ fn finding_on(
   amount = fraction_of(demand.amount)
   needs = amount.plus(amount.times(fraction_of(demand.margin_percent)).times(fraction(1, 100)))
   required = needs.shown(places, up: true)
-  found = working(demand, request, size, units) catch problem {
-    basis: Basis = :disqualified(problem.why)
+  found = working(demand, request, size, units) catch fault {
+    basis: Basis = :disqualified(fault)
     figures: List<Text> = ["-", "-", required, "-", "-"]
     return (Finding { demand: demand.name, passes: false, basis, figures }, fraction(-1))
   }
@@ -196,9 +220,7 @@ fn finding_of(check: Check, places: Places) -> Finding {
   basis: Basis = match check.outcome {
     :rated(rating) =>
       :rated(rating.nominal, rating.corrections.map(applied => (applied.table, applied.factor)))
-    :disqualified(:no_rating(rating)) => :disqualified("no {rating}")
-    :disqualified(:outside_table(table, _)) => :disqualified("outside {table}")
-    :disqualified(:unusable_input(table, _)) => :disqualified("in doubt in {table}")
+    :disqualified(fault) => :disqualified(fault)
   }
 
   figures: List<Text> = match Figures.of(check, places) {
@@ -226,29 +248,58 @@ fn verdict_of(trial: Trial, places: Places) -> Verdict {
   }
 }
 
-// Whether a line of a report ends with the model's figures for the governing demand.
-fn gives_reason(line: Str, finding: Finding) -> Bool {
-  [_, has, needs, _, headroom] = finding.figures else panic("there are five figures")
-  if finding.basis is :disqualified(_) { return not line.contains("needs") }
-  line.ends_with(
-    if headroom == "-" {
-      " has {has} and needs {needs}"
-    } else {
-      " has {has} and needs {needs} ({headroom} headroom)"
-    }
-  )
+fn option_text(verdict: Verdict) -> Text {
+  if verdict.units > 1 { "{verdict.units} × {verdict.size}" } else { verdict.size }
 }
 
-// Whether a report starts with the model's figures for an option.
-fn shows(report: Str, verdict: Verdict) -> Bool {
-  lines = report.lines()
-  gives_reason(lines[1], verdict.governing)
-    and List
-      .filled_by(verdict.findings.size, at => {
-        lines[4 + at].words().list().last_items(5).join(" ")
-          == verdict.findings[at].figures.join(" ")
-      })
-      .all(is_same => is_same)
+fn basis_text(basis: Basis) -> Text {
+  match basis {
+    :rated(nominal, factors) => {
+      var text = plain(nominal)
+      for (table, factor) in factors { text.add(" × {plain(factor)} ({table})") }
+      text
+    }
+    :disqualified(:no_rating(rating)) => "has no \"{rating}\" rating"
+    :disqualified(:outside_table(table, inputs)) => "outside table \"{table}\" ({inputs})"
+    :disqualified(:unusable_input(table, inputs)) =>
+      "can't be looked up in table \"{table}\" ({inputs})"
+  }
+}
+
+fn reason_text(finding: Finding) -> Text {
+  if finding.basis is :disqualified(_) { return basis_text(finding.basis) }
+  [_, has, needs, _, headroom] = finding.figures else panic("there are five figures")
+  if headroom == "-" { return "has {has} and needs {needs}" }
+  "has {has} and needs {needs} ({headroom} headroom)"
+}
+
+fn trial_text(verdict: Verdict) -> Text {
+  var rows: List<List<Text>> = [
+    ["Demand", "Rating and corrections", "Corrected", "Capacity", "Required", "Spare", "Headroom"],
+  ]
+  for finding in verdict.findings {
+    names: List<Text> = [finding.demand, basis_text(finding.basis)]
+    rows.push(names + finding.figures)
+  }
+
+  governing = "Governing demand: {verdict.governing.demand}, {reason_text(verdict.governing)}"
+  table = unicode.format_table(rows, [:left, :left, :right, :right, :right, :right, :right])
+  "{option_text(verdict)}\n{governing}\n\n{table}"
+}
+
+fn selection_text(verdicts: [Verdict]) -> Text {
+  var text = "No option is adequate.\n"
+  var rows: List<List<Text>> = [["Ruled out", "By", "Because"]]
+  for verdict in verdicts {
+    if verdict.is_adequate {
+      text = "Chosen: {trial_text(verdict)}"
+    } else {
+      rows.push([option_text(verdict), verdict.governing.demand, reason_text(verdict.governing)])
+    }
+  }
+
+  if rows.size > 1 { text.add("\n{unicode.format_table(rows, [])}") }
+  text
 }
 
 // Compares the answer to a request, and the reports of it, with the model's, which it returns.
@@ -260,15 +311,9 @@ fn compare(seed: u64, request: Request, places: Places) -> List<Verdict> {
   expect (seed, trials.map(trial => verdict_of(trial, places))) == (seed, verdicts)
   expect (selection.chosen is not none) == verdicts.any(verdict => verdict.is_adequate)
 
-  report = sizing.report(selection, places)
-  expect report.starts_with("Chosen") == (selection.chosen is not none)
-  if selection.chosen is not none { expect shows(report, verdicts[verdicts.size - 1]) }
-  for at, line in report.lines().last_items(selection.rejected.size) {
-    expect gives_reason(line, verdicts[at].governing)
-  }
-
-  if not trials.is_empty() {
-    expect shows(sizing.trial_report(trials[0], places), verdicts[0])
+  expect sizing.report(selection, places) == selection_text(verdicts)
+  for at, trial in trials {
+    expect sizing.trial_report(trial, places) == trial_text(verdicts[at])
   }
 
   verdicts
@@ -389,7 +434,9 @@ test "the package agrees with the model on awkward requests" {
       if verdict.is_adequate and at > 0 { seen.increment("chosen later") }
       if verdict.is_adequate and verdict.units > 1 { seen.increment("chosen in parallel") }
       match verdict.governing.basis {
-        :disqualified(why) => seen.increment(why.cut(' ').0)
+        :disqualified(:no_rating(_)) => seen.increment("no rating")
+        :disqualified(:outside_table(_, _)) => seen.increment("outside a table")
+        :disqualified(:unusable_input(_, _)) => seen.increment("unusable input")
         :rated(_, factors) => {
           if factors.size > 2 { seen.increment("many factors") }
           spare = verdict.governing.figures[3]
