@@ -55,8 +55,16 @@ pub fn select(request: Request) -> Selection fails BadRequest {
 // Shows the chosen option's corrected ratings, governing demand and headroom, and then what ruled
 // out each option before it. Figures are rounded to `places` as `Figures` describes.
 pub fn report(selection: Selection, places: Places = 2) -> Text {
+  claim never panics except ["deep recursion"]
+  claim terminates
+
   reports.of_selection(selection, places)
 }
 
 // Shows how one option fared with every demand, whether it was chosen or rejected.
-pub fn trial_report(trial: Trial, places: Places = 2) -> Text { reports.of_trial(trial, places) }
+pub fn trial_report(trial: Trial, places: Places = 2) -> Text {
+  claim never panics except ["deep recursion"]
+  claim terminates
+
+  reports.of_trial(trial, places)
+}

@@ -191,6 +191,10 @@ fn Demand.rate(self, tables: [Table], situation: Situation) -> Outcome {
 
 // A capacity that's exactly what's required passes.
 pub fn Check.passes(self) -> Bool {
+  // Other claims call this and `headroom_percent`, and hold only where those return.
+  claim never panics except ["deep recursion"]
+  claim terminates
+
   @outcome is :rated(rating) and rating.capacity.compare(@required) >= 0
 }
 
@@ -211,6 +215,8 @@ pub fn Check.spare(self) -> Exact? {
 // Returns what's spare as a percentage of what's required, so it's on top of the margin. Returns
 // none if the size was disqualified, or if nothing is required.
 pub fn Check.headroom_percent(self) -> Exact? {
+  claim never panics except ["deep recursion"]
+  claim terminates
   claim (result is not none) == (@outcome is :rated(_) and @required.top() > 0)
   claim if result is some(headroom) { (headroom.top() >= 0) == @passes() }
 
