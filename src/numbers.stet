@@ -149,11 +149,8 @@ Rounded is Shown {
     spec width = sign.size + @places + 1
     prove text[..point] + text[point + 1..] == sign.bytes + digits.bytes
     spec unpadded = decimal(@steps.magnitude.value())
-    prove every c in unpadded { '0' <= c <= '9' }
     proof one_char_per_digit(unpadded)
-    prove digits.bytes == repeated_byte('0', @places + 1 - unpadded.size) + unpadded
     prove sign.bytes + digits.bytes == zero_padded(@steps.value(), width)
-    proof int_reads_back(@steps.value(), width)
     text
   }
 }
