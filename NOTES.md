@@ -24,6 +24,8 @@
   none, and governs only if all the demands are zero or it disqualifies the size.
 - If several demands tie, or several disqualify a size, the first in the request governs.
 - A size that lacks a demanded rating is disqualified, even by a demand of zero.
+- If several tables would disqualify a size for one demand, the first in the request is named.
+- `:units_plus` adds the whole of its condition, even if that's a fraction or is negative.
 - A table is ignored unless it corrects a rating that's demanded. A factor may be 0, or above 1.
 - An option that a size's `max_units` forbids isn't listed as rejected, since no demand ruled it out.
 - An empty catalog has no adequate option. An empty list of demands or of unit counts is refused.

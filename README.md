@@ -93,20 +93,46 @@ as a repeated name, or a table that corrects a rating which no size has.
 | `report(selection)`, `trial_report(trial)` | Those figures as text, to two places unless you pass another number. |
 
 ## What's proved
-For every call that returns:
+`select`, `report` and `trial_report` always end, and never overflow or panic, unless memory or the
+stack runs out. The only recursion is in the `big` library's arithmetic on very long numbers.
+
+Of every answer from `select`:
 - The chosen option is an allowed one, and meets every demand with its margin, in exact arithmetic.
 - No allowed option that comes before it is adequate. If nothing is chosen, none is adequate.
 - A size is never chosen unless each table that corrects a demanded rating has a row that applies,
   and no row in doubt. The lowest factor of the rows that apply is the one that's used.
-- The rejected options are exactly the allowed ones before the chosen one, and the governing demand
-  of each is one that it doesn't meet.
-- Each check's corrected rating, capacity, requirement and headroom are exact. Unless the size was
-  disqualified, no demand has less headroom than the governing one.
-- `Figures` never overstates a rating or headroom, or understates what's required, and any shortfall
-  shows in them, however small.
-- `select` fails only for a request that has one of the mistakes in `BadRequest`.
+- Each column reads the value that it names, to the last digit. A range includes just the ends that
+  it says, and a name or a label matches only if it's exactly the same.
+- The rejected options are exactly the allowed ones before the chosen one, in order and once each.
+  The governing demand of each is one that it doesn't meet.
+- Each check lists the catalog's own rating, and the name and factor of every table that corrects
+  it, in order. They multiply out to its corrected rating. Its capacity, requirement and headroom
+  are exact.
+- A disqualified check names the missing rating, or else the first table that gave no factor, and
+  says rightly whether the size was outside that table or a value couldn't be used.
+- The governing demand is the first that disqualified the size, or else the first with the least
+  headroom. A demand of zero counts as having the most.
+- `select` fails exactly when the request has one of the mistakes in `BadRequest`, and the one that
+  it names is really there.
 
-Those proofs take as given which value a column reads, whether one cell covers it, and which ranges
-are empty. These are only tested, as are the order of the rejected options, which demand governs in
-a tie or a disqualification, the listed factors and reasons, and the text of numbers and reports.
-The tests include a comparison with a plain model on 5,000 generated requests.
+Of the figures that people read:
+- `Figures` rounds what's required up and the rest down, by less than one step, to the places that
+  were asked for. Any shortfall shows in them, however small. Each prints as its exact value.
+- The same rounding holds for the text of each figure in a report's row for a demand, even a
+  disqualified one, and for the two figures in "has … and needs …".
+
+### What's only tested
+The proofs about figures in reports stop at one row or one reason. These are only tested:
+- How a report is put together: which options, demands and reasons it shows, that it passes on your
+  `places`, and its wording and layout.
+- The text of a report's "Rating and corrections" column, and of the headroom in a reason.
+- The text of what a table was asked, as in `ambient = 65`, and of a `BadRequest`.
+- The default values of fields, and that `Number.read`, `Amount.of` and `Units.of` refuse bad input.
+
+The tests compare every figure, reason and report with a plain model's, on over 10,000 generated
+requests. Half have small whole numbers, which often tie. The rest have negative, six-place and huge
+numbers, names and labels that are nearly the same, and demands within a millionth of a capacity.
+A script runs a request with 20,000 options, and one with 2,000 tables.
+
+An `Amount` or a `Units` that you convert from a plain number is checked at run time. `Amount(n)`
+and `Units(n)` panic if it's out of range, where `.of(n)` returns none.
