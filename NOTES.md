@@ -30,3 +30,5 @@
 - An option that a size's `max_units` forbids isn't listed as rejected, since no demand ruled it out.
 - An empty catalog has no adequate option. An empty list of demands or of unit counts is refused.
 - Names and labels are compared exactly, including their case and spaces.
+- A report or a refusal's message shows each control character in a name or a label as �, and leaves
+  out invisible direction marks. The fields of a `Selection` or a `BadRequest` keep what was given.

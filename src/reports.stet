@@ -5,6 +5,7 @@ import unicode
 import ./checks { Check, Fault, Rating }
 import ./figures { Figures }
 import ./numbers { Amount, Exact, Places, steps_in }
+import ./printing { as_one_line }
 import ./search { Selection }
 import ./trials { Trial }
 
@@ -31,8 +32,8 @@ pub fn of_trial(trial: Trial, places: Places) -> Text {
   for check in trial.checks { rows.push(row_of(check, places)) }
 
   governing = trial.governing()
-  heading =
-    "{option_name(trial)}\nGoverning demand: {governing.demand}, {reason(governing, places)}"
+  why = "Governing demand: {governing.demand}, {reason(governing, places)}"
+  heading = "{as_one_line(option_name(trial))}\n{as_one_line(why)}"
   "{heading}\n\n{unicode.format_table(rows, [:left, :left, :right, :right, :right, :right, :right])}"
 }
 

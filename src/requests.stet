@@ -2,6 +2,7 @@
 
 import ./catalog { CatalogSize, Units, Value }
 import ./checks { Demand }
+import ./printing { as_one_line }
 import ./tables { Cell, Table }
 
 pub data Request {
@@ -37,7 +38,7 @@ pub type BadRequest =
 
 BadRequest is Shown {
   fn text(self) -> Text {
-    match self {
+    message: Text = match self {
       :no_demands => "there are no demands"
       :no_unit_counts => "no number of units is allowed"
       :repeated_size(name) => "two sizes are named \"{name}\""
@@ -48,6 +49,8 @@ BadRequest is Shown {
       :wrong_cell_count(table, row) => "row {row} of table \"{table}\" needs one cell per column"
       :empty_range(table, row) => "row {row} of table \"{table}\" has a range with nothing in it"
     }
+
+    as_one_line(message)
   }
 }
 
