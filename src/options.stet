@@ -1,6 +1,6 @@
 // The options that a request allows, and the order that they come in.
 
-import ./catalog { Units }
+import ./catalog { CatalogSize, Units }
 import ./requests { Preference, Request }
 
 // A number of units of the size at this position in the catalog.
@@ -20,39 +20,75 @@ internal spec fn Option.comes_before(self, other: Option, prefer: Preference) ->
   }
 }
 
-// Lists each allowed option once, with the most preferred first.
-internal fn in_order(request: Request) -> List<Option> {
-  claim every option: Option { result.has(option) == option.is_allowed(request) }
-  claim every later in 0..result.size {
-    every earlier in 0..later { result[earlier].comes_before(result[later], request.prefer) }
-  }
+// Steps through the allowed options, with the most preferred first. There can be far too many to
+// list, and most searches end early.
+internal type Order { internal readonly request: read Request, counts: List<Units> }
+  claim every units: Units { @counts.has(units) == @request.unit_counts.has(units) }
+  claim @counts.is_sorted()
 
-  var options = allowed(request).keys()
-  match request.prefer {
-    :fewest_units => options.sort_by(option => (option.units, option.position))
-    :smallest_size => options.sort_by(option => (option.position, option.units))
-  }
+internal fn Order.of(request: Request) -> Order {
+  claim identical(result.request, request)
 
-  options
+  Order { request, counts: request.unit_counts.sorted() }
 }
 
-fn allowed(request: Request) -> Set<Option> {
-  claim every option: Option { result.has(option) == option.is_allowed(request) }
-
-  var options = Set<Option>()
-  for position, size in request.catalog {
-    for at, units in request.unit_counts {
-      invariant every option: Option {
-        options.has(option)
-          == (option.is_allowed(request)
-            and (option.position < position
-              or (option.position == position and request.unit_counts[..at].has(option.units))))
-      }
-
-      if size.max_units is some(most) and units > most { continue }
-      _ = options.add(Option { position, units })
+// Returns none if no option is allowed.
+internal fn Order.first(self) -> Option? {
+  claim if result is some(first) { first.is_allowed(@request) }
+  claim every other: Option {
+    if other.is_allowed(@request) {
+      result is some(first) and not other.comes_before(first, @request.prefer)
     }
   }
 
-  options
+  @first_size_for(try @counts.first(), from: 0)
 }
+
+// Returns none if this option is the last.
+internal fn Order.after(self, option: Option) -> Option? {
+  proved require option.is_allowed(@request)
+  claim if result is some(next) {
+    next.is_allowed(@request) and option.comes_before(next, @request.prefer)
+  }
+
+  // None is skipped.
+  claim every other: Option {
+    if other.is_allowed(@request) and option.comes_before(other, @request.prefer) {
+      result is some(next) and not other.comes_before(next, @request.prefer)
+    }
+  }
+
+  // A size that doesn't allow one count allows no higher one.
+  more_units = @count_above(option.units)
+  match @request.prefer {
+    :fewest_units => @first_size_for(option.units, from: option.position + 1)
+      else @first_size_for(try more_units, from: 0)
+    :smallest_size => {
+      if more_units is some(units) and allows(@request.catalog[option.position], units) {
+        return Option { position: option.position, units }
+      }
+
+      @first_size_for(try @counts.first(), from: option.position + 1)
+    }
+  }
+}
+
+// Returns the least count that's more than this one.
+fn Order.count_above(self, units: Units) -> Units? {
+  claim if result is some(next) { @counts.has(next) and next > units }
+  claim every count in @counts {
+    if count > units { result is some(next) and next <= count }
+  }
+
+  try @counts.get(@counts.partition_point(count => count <= units))
+}
+
+fn Order.first_size_for(self, units: Units, from: Size) -> Option? {
+  for position in from..@request.catalog.size {
+    if allows(@request.catalog[position], units) { return Option { position, units } }
+  }
+
+  none
+}
+
+fn allows(size: CatalogSize, units: Units) -> Bool { units <= (size.max_units else units) }

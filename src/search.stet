@@ -1,6 +1,6 @@
 // Tries the options in order, until one is adequate.
 
-import ./options { Option }
+import ./options { Option, Order }
 import ./requests { BadRequest, Request }
 import ./tables { Situation }
 import ./trials { Trial }
@@ -44,6 +44,23 @@ spec fn suffices(request: Request, option: Option) -> Bool {
 spec fn is_preferred(request: Request, option: Option, chosen: Trial?) -> Bool {
   trial = chosen else return true
   option.comes_before(option_of(trial), request.prefer)
+}
+
+// Whether the search has gone past an option, when this one is next.
+spec fn is_passed(request: Request, option: Option, upcoming: Option?) -> Bool {
+  next = upcoming else return true
+  option.comes_before(next, request.prefer)
+}
+
+// Gets smaller from each option to any that comes after it.
+spec fn distance_to_end(request: Request, upcoming: Option?) -> (Int, Int) {
+  option = upcoming else return (0, 0)
+  sizes_left = request.catalog.size - option.position
+  counts_left = Int.max_value() - option.units + 1
+  match request.prefer {
+    :fewest_units => (counts_left, sizes_left)
+    :smallest_size => (sizes_left, counts_left)
+  }
 }
 
 pub fn first_adequate(request: Request) -> Selection fails BadRequest {
@@ -95,20 +112,35 @@ pub fn first_adequate(request: Request) -> Selection fails BadRequest {
 
   // Corrections can hit a large size harder than a small one, and crowding can cost more than
   // another unit adds, so there's no bisecting.
-  candidates = options.in_order(request)
-  var rejected = List<Trial>()
-  for at, option in candidates {
-    invariant rejected.size == at
-    invariant every done, trial in rejected {
-      option_of(trial) == candidates[done]
-        and not suffices(request, candidates[done])
-        and is_true_report(request, trial)
+  order = Order.of(request)
+  var rejected = List<Trial>(), upcoming = order.first()
+  while upcoming is some(option) {
+    invariant if upcoming is some(next) { next.is_allowed(request) }
+    invariant every trial in rejected {
+      is_true_report(request, trial)
         and not trial.is_adequate()
+        and not suffices(request, option_of(trial))
+        and is_passed(request, option_of(trial), upcoming)
     }
+
+    invariant every other: Option {
+      if other.is_allowed(request) and is_passed(request, other, upcoming) {
+        any trial in rejected { option_of(trial) == other }
+      }
+    }
+
+    invariant every later, trial in rejected {
+      every earlier in rejected[..later] {
+        option_of(earlier).comes_before(option_of(trial), request.prefer)
+      }
+    }
+
+    decreases (distance_to_end(request, upcoming).0, distance_to_end(request, upcoming).1)
 
     trial = try_option(request, option)
     if trial.is_adequate() { return Selection { chosen: trial, rejected } }
     rejected.push(trial)
+    upcoming = order.after(option)
   }
 
   Selection { chosen: none, rejected }
