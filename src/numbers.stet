@@ -11,6 +11,9 @@ pub type Amount = Number where it >= 0
 // How many of a Number's smallest steps make 1.
 pub const million = 1_000_000
 
+// The other claims count in steps, so without this they'd all hold if a Number had more places.
+claim Number(1).units == million
+
 // A fraction of any size, so a chain of products neither overflows nor loses a digit. It isn't kept
 // in lowest terms, so use `compare` to tell whether two are equal.
 pub type Exact { numerator: Integer, denominator: Integer }
