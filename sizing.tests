@@ -154,3 +154,18 @@ test "both reports use the places that are asked for, or else two" {
 
 // No units at all would meet any demand that each unit has to meet alone.
 expect Units.of(each(0, -1)) is none and Units.of(1) is not none
+
+test "a report leaves out no demand and no factor, however many there are" {
+  var request = shelves_for(1, 1)
+  request.demands = List.filled_by(40, at => Demand { name: "box {at}", rating: "load", amount: 1 })
+  request.tables = List.filled_by(30, at => Table {
+    name: "t{at}",
+    corrects: ["load"],
+    columns: [],
+    rows: [Row { cells: [], factor: 1.5 }],
+  })
+
+  factors = List.filled_by(30, at => " × 1.5 (t{at})").join("")
+  rows = report(select(request)).lines().filter(line => line.starts_with("box "))
+  expect rows.size == 40 and rows.all(row => row.contains("  40{factors}  "))
+}
