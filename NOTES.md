@@ -7,6 +7,20 @@
   tried before any pair. A request can ask for the smallest size first instead.
 - **What if a condition lies between two rows of a table, or in both?** Between them it's outside
   the table, since nothing is interpolated. In both, the lower factor counts.
+- **May an adequate option look short?** Today it may. A rating and a demand of 10.125 print as "has
+  10.12 and needs 10.13 (0.00% headroom)". A report could add places until the two agree instead.
+- **How should units in parallel be written?** Two of "P40" print as "2 × P40", and so does one size
+  of that name, such as a twin pump or a two-core cable. A report can then both choose and rule out
+  "2 × P40". It could quote the name instead, or always give the count.
+- **May a column mix labels and numbers,** such as a gap that's "touching" or at least 10? Today a
+  value of either kind leaves the other kind's rows in doubt, which disqualifies the size. Those rows
+  could be passed over instead, but then so would a low factor for a number that was given as a label.
+- **May `:units_plus` add a negative number or a fraction?** It may, which allows an offset. But if
+  "other circuits" is -1 by mistake, two cables get the factor for one. It could be refused instead.
+- **Should a row for a size that isn't in the catalog be refused?** It isn't, so that a catalog can be
+  filtered. But if the name is misspelled and another row covers every size, its factor is lost.
+- **Should a report mention the options that `max_units` forbids?** It doesn't, since no demand ruled
+  them out. If all are forbidden, it says "No option is adequate." and gives no reason.
 
 ## Rules that must always hold
 1. What I'm given meets every one of my demands, with its margin, in exact arithmetic.
@@ -25,9 +39,8 @@
 - If several demands tie, or several disqualify a size, the first in the request governs.
 - A size that lacks a demanded rating is disqualified, even by a demand of zero.
 - If several tables would disqualify a size for one demand, the first in the request is named.
-- `:units_plus` adds the whole of its condition, even if that's a fraction or is negative.
-- A table is ignored unless it corrects a rating that's demanded. A factor may be 0, or above 1.
-- An option that a size's `max_units` forbids isn't listed as rejected, since no demand ruled it out.
+- A table that corrects no demanded rating isn't looked up, but a mistake in it is still refused.
+- A factor may be 0, or above 1.
 - An empty catalog has no adequate option. An empty list of demands or of unit counts is refused.
 - Names and labels are compared exactly, including their case and spaces.
 - A report or a refusal's message shows each control character in a name or a label as �, and leaves

@@ -67,10 +67,11 @@ A table's column is a `:condition(name)`, a size's `:property(name)`, the `:size
 column: `:anything`, `:label(text)`, `:exactly(n)`, `:at_most(n)`, `:at_least(n)`, `:below(n)`,
 `:above(n)`, `:between(low, high)`, `:above_up_to(low, high)` or `:from_below(low, high)`.
 - If no row applies, the size is disqualified. Nothing is interpolated or extrapolated. So if a table
-  only matters sometimes, give the other cases a row whose factor is 1.
+  only matters sometimes, give the other cases a row whose factor is 1. Spell those cases out, since
+  a row of just `:anything` also accepts conditions that lie beyond all the other rows.
 - If several rows apply, the lowest factor counts.
 - If a row might apply, but a value that it needs is missing, or is a label in place of a number or
-  the reverse, the size is disqualified.
+  the reverse, the size is disqualified. So don't mix labels and numbers in one column.
 
 Numbers are decimals with up to six places, below about 9.2 trillion. `Number.read(text)` reads one,
 and returns none rather than rounding it. Ratings, factors, demands and margins are Amounts, which
@@ -91,6 +92,9 @@ as a repeated name, or a table that corrects a rating which no size has.
 | `check.spare()`, `.headroom_percent()` | What's left on top of the margin. Both are `Exact`, which has `compare`, `round_down` and `round_up`. |
 | `Figures.of(check, places)` | A check's numbers for your own display. What's required is rounded up, and the rest down. |
 | `report(selection)`, `trial_report(trial)` | Those figures as text, to two places unless you pass another number. |
+
+That rounding can make an adequate option look short, as in "has 10.12 and needs 10.13" when both are
+10.125. Go by `is_adequate()` or the headroom, which is negative only for a real shortfall.
 
 ## What's proved
 `select`, `report` and `trial_report` always end, and never overflow or panic, unless memory or the
@@ -113,7 +117,7 @@ Of every answer from `select`:
 - The governing demand is the first that disqualified the size, or else the first with the least
   headroom. A demand of zero counts as having the most.
 - `select` fails exactly when the request has one of the mistakes in `BadRequest`, and the one that
-  it names is really there.
+  it names is really there. With an empty catalog, no rating counts as unknown.
 
 Of the figures that people read:
 - `Figures` rounds what's required up and the rest down, by less than one step, to the places that
@@ -127,6 +131,8 @@ The proofs about figures in reports stop at one row or one reason. These are onl
   `places`, and its wording and layout.
 - The text of a report's "Rating and corrections" column, and of the headroom in a reason.
 - The text of what a table was asked, as in `ambient = 65`, and of a `BadRequest`.
+- That no name or label can add a line to a report or a refusal, or control a terminal.
+- That allowing more options after the chosen one adds almost no time.
 - The default values of fields, and that `Number.read`, `Amount.of` and `Units.of` refuse bad input.
 
 The tests compare every figure, reason and report with a plain model's, on over 10,000 generated
