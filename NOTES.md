@@ -1,20 +1,11 @@
 # Notes
 
 ## Open questions about the spec
-- **What makes one size smaller than another?** A size has several ratings, which needn't rise
-  together, so the catalog's own order decides. It's never sorted.
-- **Do two small units come before one large one?** By default they don't: every single size is
-  tried before any pair. A request can ask for the smallest size first instead.
-- **What if a condition lies between two rows of a table, or in both?** Between them it's outside
-  the table, since nothing is interpolated. In both, the lower factor counts.
 - **May an adequate option look short?** Today it may. A rating and a demand of 10.125 print as "has
   10.12 and needs 10.13 (0.00% headroom)". A report could add places until the two agree instead.
 - **How should units in parallel be written?** Two of "P40" print as "2 × P40", and so does one size
   of that name, such as a twin pump or a two-core cable. A report can then both choose and rule out
   "2 × P40". It could quote the name instead, or always give the count.
-- **May a column mix labels and numbers,** such as a gap that's "touching" or at least 10? Today a
-  value of either kind leaves the other kind's rows in doubt, which disqualifies the size. Those rows
-  could be passed over instead, but then so would a low factor for a number that was given as a label.
 - **May `:units_plus` add a negative number or a fraction?** It may, which allows an offset. But if
   "other circuits" is -1 by mistake, two cables get the factor for one. It could be refused instead.
 - **Should a row for a size that isn't in the catalog be refused?** It isn't, so that a catalog can be
@@ -33,6 +24,10 @@
 6. A rounded figure never makes an option look better than it is.
 
 ## Other rules
+- The catalog's order says which size is smaller. It's never sorted.
+- By default, single units come before pairs.
+- Nothing is interpolated, and the lowest of overlapping rows counts.
+- A value of the wrong kind for a row that might apply disqualifies the size.
 - A capacity that's exactly what's required is adequate.
 - Headroom is what's spare as a percentage of what's required, margin included. A demand of zero has
   none, and governs only if all the demands are zero or it disqualifies the size.
