@@ -1,0 +1,54 @@
+// Mistakes in a request that would get too small a size accepted, if they weren't refused.
+
+import sizing { Amount, CatalogSize, Demand, Number, Request, Row, Table }
+
+fn size_of(name: Str, load: Amount) -> CatalogSize {
+  CatalogSize { name, ratings: Map.of_pairs([("load", load)]) }
+}
+
+// Returns the report, or else the refusal's message.
+fn answer(request: Request) -> Text {
+  sizing.report(sizing.select(request)) catch mistake { "{mistake}" }
+}
+
+// Asks for a pair of cables, in a tray that already has some others.
+fn cables_beside(others: Number) -> Request {
+  grouping = Table {
+    name: "grouping",
+    corrects: ["load"],
+    columns: [:units_plus("others")],
+    rows: [
+      Row { cells: [:exactly(1)], factor: 1 },
+      Row { cells: [:exactly(2)], factor: 0.8 },
+      Row { cells: [:exactly(3)], factor: 0.7 },
+    ],
+  }
+
+  Request {
+    catalog: [size_of("A", 100), size_of("B", 150)],
+    tables: [grouping],
+    conditions: Map.of_pairs([("others", :number(others))]),
+    demands: [Demand { name: "peak", rating: "load", amount: 190, load: :shared }],
+    unit_counts: [2],
+  }
+}
+
+test "a negative count is refused" {
+  expect answer(cables_beside(each<Number>(-1, -0.000001)))
+    == `table "grouping" adds "others" to the units, but it's below zero`
+}
+
+test "a count may be zero or a fraction" {
+  alone = answer(cables_beside(0))
+  expect alone.starts_with("Chosen: 2 × B\n")
+  expect alone.ends_with("2 × A      peak  has 160.00 and needs 190.00 (-15.79% headroom)\n")
+
+  expect answer(cables_beside(0.5)) == """
+    No option is adequate.
+
+    Ruled out  By    Because
+    2 × A      peak  outside table "grouping" (units + others = 2.5)
+    2 × B      peak  outside table "grouping" (units + others = 2.5)
+
+    """
+}
