@@ -82,6 +82,13 @@ pub fn first_adequate(request: Request) -> Selection fails BadRequest {
     }
   }
 
+  // It's never rated as if it had fewer units than it has.
+  claim if succeeds and result.chosen is some(chosen) {
+    every table in request.tables {
+      table.counts_every_unit(situation_of(request, option_of(chosen)))
+    }
+  }
+
   // The rejected options are exactly those that would have been preferred, each with its reason.
   claim if succeeds {
     every trial in result.rejected {

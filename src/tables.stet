@@ -155,6 +155,15 @@ internal spec fn Table.factor(self, situation: Situation) -> Int {
   @rows.filter(row => @applies(row, situation)).map(row => row.factor.units).min() else 0
 }
 
+// Whether each column that counts units reads at least as many as there are.
+internal spec fn Table.counts_every_unit(self, situation: Situation) -> Bool {
+  every column in @columns {
+    if column is :units | :units_plus(_) and situation.number_in(column) is some(count) {
+      count >= situation.units * 1_000_000
+    }
+  }
+}
+
 internal type Lookup = factor(Amount) | outside | undecided
 
 // If several rows apply, the lowest factor counts, so the order of the rows doesn't matter. For the
