@@ -6,8 +6,6 @@
 - **How should units in parallel be written?** Two of "P40" print as "2 × P40", and so does one size
   of that name, such as a twin pump or a two-core cable. A report can then both choose and rule out
   "2 × P40". It could quote the name instead, or always give the count.
-- **May `:units_plus` add a negative number or a fraction?** It may, which allows an offset. But if
-  "other circuits" is -1 by mistake, two cables get the factor for one. It could be refused instead.
 - **Should a row for a size that isn't in the catalog be refused?** It isn't, so that a catalog can be
   filtered. But if the name is misspelled and another row covers every size, its factor is lost.
 - **Should a report mention the options that `max_units` forbids?** It doesn't, since no demand ruled
@@ -22,6 +20,7 @@
 4. Each option before the chosen one is listed, with a demand that it really doesn't meet.
 5. The governing demand is the one with the least headroom.
 6. A rounded figure never makes an option look better than it is.
+7. A mistake in my request that's refused is really there, and every request with one is refused.
 
 ## Other rules
 - The catalog's order says which size is smaller. It's never sorted.

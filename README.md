@@ -72,6 +72,8 @@ column: `:anything`, `:label(text)`, `:exactly(n)`, `:at_most(n)`, `:at_least(n)
 - If several rows apply, the lowest factor counts.
 - If a row might apply, but a value that it needs is missing, or is a label in place of a number or
   the reverse, the size is disqualified. So don't mix labels and numbers in one column.
+- A request is refused if a `:units_plus` column's condition is below zero. Zero and fractions are
+  allowed, and so is a negative condition that only other columns read.
 
 Numbers are decimals with up to six places, below about 9.2 trillion. `Number.read(text)` reads one,
 and returns none rather than rounding it. Ratings, factors, demands and margins are Amounts, which
@@ -105,6 +107,7 @@ Of every answer from `select`:
 - No allowed option that comes before it is adequate. If nothing is chosen, none is adequate.
 - A size is never chosen unless each table that corrects a demanded rating has a row that applies,
   and no row in doubt. The lowest factor of the rows that apply is the one that's used.
+- No table counts fewer units than the chosen option has.
 - Each column reads the value that it names, to the last digit. A range includes just the ends that
   it says, and a name or a label matches only if it's exactly the same.
 - The rejected options are exactly the allowed ones before the chosen one, in order and once each.

@@ -121,9 +121,7 @@ test "the largest numbers and unit counts give an exact answer" {
         rows: [Row { cells: [:above(largest)], factor: largest }],
       },
     ],
-    conditions: Map.of_pairs([
-      ("others", :number(each<Number>(largest, Number.units(Int.min_value())))),
-    ]),
+    conditions: Map.of_pairs([("others", :number(each<Number>(largest, 0)))]),
     demands: [
       Demand {
         name: "weight",

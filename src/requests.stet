@@ -35,6 +35,8 @@ pub type BadRequest =
   | wrong_cell_count(table: Text, row: Int)
   // The row could never apply, so a kinder one might count in its place.
   | empty_range(table: Text, row: Int)
+  // A `:units_plus` column would give the factor for fewer units than there are.
+  | negative_count(table: Text, condition: Text)
 
 BadRequest is Shown {
   fn text(self) -> Text {
@@ -48,6 +50,8 @@ BadRequest is Shown {
       :unknown_rating(table, rating) => "table \"{table}\" corrects \"{rating}\", which no size has"
       :wrong_cell_count(table, row) => "row {row} of table \"{table}\" needs one cell per column"
       :empty_range(table, row) => "row {row} of table \"{table}\" has a range with nothing in it"
+      :negative_count(table, condition) =>
+        "table \"{table}\" adds \"{condition}\" to the units, but it's below zero"
     }
 
     as_one_line(message)
@@ -60,7 +64,8 @@ internal spec fn Request.is_valid(self) -> Bool {
     and are_distinct(@catalog.map(size => size.name))
     and are_distinct(@demands.map(demand => demand.name))
     and are_distinct(@tables.map(table => table.name))
-    and every table in @tables { is_valid_table(table, @catalog) }
+    and (every table in @tables { is_valid_table(table, @catalog) })
+    and every table in @tables { has_valid_counts(table, @conditions) }
 }
 
 spec fn are_distinct(names: [Text]) -> Bool {
@@ -77,6 +82,16 @@ spec fn is_valid_table(table: Table, catalog: [CatalogSize]) -> Bool {
     }
 }
 
+spec fn has_valid_counts(table: Table, conditions: Map<Text, Value>) -> Bool {
+  every column in table.columns {
+    not (column is :units_plus(name) and is_negative(name, conditions))
+  }
+}
+
+spec fn is_negative(name: Str, conditions: Map<Text, Value>) -> Bool {
+  conditions.get(name) is some(:number(n)) and n.units < 0
+}
+
 // Whether a request really has this mistake, in the place that it names.
 internal spec fn Request.has_mistake(self, mistake: BadRequest) -> Bool {
   match mistake {
@@ -89,6 +104,10 @@ internal spec fn Request.has_mistake(self, mistake: BadRequest) -> Bool {
       | :unknown_rating(_, _)
       | :wrong_cell_count(_, _)
       | :empty_range(_, _) => any table in @tables { is_mistake_in(table, @catalog, mistake) }
+    :negative_count(name, condition) => is_negative(condition, @conditions)
+      and any table in @tables {
+        table.name == name and table.columns.has(:units_plus(condition))
+      }
   }
 }
 
@@ -106,8 +125,7 @@ spec fn is_mistake_in(table: Table, catalog: [CatalogSize], mistake: BadRequest)
     :empty_range(name, row) => name == table.name
       and 1 <= row <= table.rows.size
       and table.rows[row - 1].cells.any(cell => is_empty_range(cell))
-    :no_demands | :no_unit_counts | :repeated_size(_) | :repeated_demand(_) | :repeated_table(_) =>
-      false
+    else => false
   }
 }
 
@@ -121,6 +139,7 @@ internal fn Request.validate(self) fails BadRequest {
   if first_repeat(@demands.map(demand => demand.name)) is some(name) { fail :repeated_demand(name) }
   if first_repeat(@tables.map(table => table.name)) is some(name) { fail :repeated_table(name) }
   for table in @tables { validate_table(table, @catalog) }
+  for table in @tables { validate_counts(table, @conditions) }
 }
 
 fn first_repeat(names: [Text]) -> Text? {
@@ -153,6 +172,23 @@ fn validate_table(table: Table, catalog: [CatalogSize]) fails BadRequest {
   for at, row in table.rows {
     if row.cells.size != table.columns.size { fail :wrong_cell_count(table.name, at + 1) }
     if row.cells.any(cell => is_empty_range(cell)) { fail :empty_range(table.name, at + 1) }
+  }
+}
+
+// A count that's missing or is a label isn't refused, since it disqualifies a size that needs it.
+fn validate_counts(table: Table, conditions: Map<Text, Value>) fails BadRequest {
+  claim succeeds == has_valid_counts(table, conditions)
+  claim if fails mistake {
+    mistake is :negative_count(name, condition)
+      and name == table.name
+      and table.columns.has(:units_plus(condition))
+      and is_negative(condition, conditions)
+  }
+
+  for column in table.columns {
+    if column is :units_plus(name) and conditions.get(name) is some(:number(count)) and count < 0 {
+      fail :negative_count(table.name, name)
+    }
   }
 }
 

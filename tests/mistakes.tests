@@ -34,8 +34,9 @@ fn cables_beside(others: Number) -> Request {
 }
 
 test "a negative count is refused" {
-  expect answer(cables_beside(each<Number>(-1, -0.000001)))
-    == `table "grouping" adds "others" to the units, but it's below zero`
+  request = cables_beside(each<Number>(-1, -0.000001, Number.units(Int.min_value())))
+  expect sizing.select(request) fails :negative_count("grouping", "others")
+  expect answer(request) == `table "grouping" adds "others" to the units, but it's below zero`
 }
 
 test "a count may be zero or a fraction" {
@@ -51,4 +52,30 @@ test "a count may be zero or a fraction" {
     2 × B      peak  outside table "grouping" (units + others = 2.5)
 
     """
+}
+
+test "a negative count is refused even if nothing would look it up" {
+  var request = cables_beside(-1)
+  if each(false, true) { request.catalog = [] } else { request.demands[0].rating = "reach" }
+  expect sizing.select(request) fails :negative_count("grouping", "others")
+}
+
+test "a condition that only other columns read may be negative" {
+  var request = cables_beside(0)
+  request.conditions["ambient"] = :number(-20)
+  rows = [Row { cells: [:below(0)], factor: 1.25 }]
+  columns: List<sizing.Column> = [:condition("ambient")]
+  request.tables.push(Table { name: "cold", corrects: ["load"], columns, rows })
+  expect answer(request).starts_with("Chosen: 2 × A\n")
+}
+
+test "a count that's missing or is a label disqualifies" {
+  var request = cables_beside(0)
+  request.conditions = if each(false, true) {
+    Map()
+  } else {
+    Map.of_pairs([("others", :label("-1"))])
+  }
+
+  expect answer(request).count(`can't be looked up in table "grouping"`) == 2
 }

@@ -5,8 +5,8 @@ import big { Integer }
 import random { Rng }
 import unicode
 import sizing {
-  Amount, CatalogSize, Cell, Check, Column, Demand, Fault, Figures, Number, Places, Request, Row,
-  Table, Trial, Units, Value,
+  Amount, BadRequest, CatalogSize, Cell, Check, Column, Demand, Fault, Figures, Number, Places,
+  Request, Row, Table, Trial, Units, Value,
 }
 import ./awkward
 
@@ -302,6 +302,36 @@ fn selection_text(verdicts: [Verdict]) -> Text {
   text
 }
 
+// Lists the mistakes that a generated request can have, and mends each one.
+fn mend(edit request: Request) -> List<BadRequest> {
+  var mistakes = List<BadRequest>()
+  for edit table in request.tables {
+    for at in 0..table.columns.size {
+      if table.columns[at] is :units_plus(name)
+          and request.conditions.get(name) is some(:number(count))
+          and count < 0 {
+        mistakes.push(:negative_count(table.name, name))
+        table.columns[at] = :condition(name)
+      }
+    }
+  }
+
+  mistakes
+}
+
+// Expects any request with mistakes to be refused for one of them, and returns it without them.
+fn without_mistakes(seed: u64, request: Request) -> Request {
+  var mended = request
+  mistakes = mend(edit mended)
+  if mistakes.is_empty() { return mended }
+  _ = sizing.select(request) catch named {
+    expect (seed, mistakes.has(named)) == (seed, true)
+    return mended
+  }
+
+  panic("seed {seed} should be refused, since {mistakes[0]}")
+}
+
 // Compares the answer to a request, and the reports of it, with the model's, which it returns.
 fn compare(seed: u64, request: Request, places: Places) -> List<Verdict> {
   verdicts = modeled(request, places)
@@ -422,7 +452,7 @@ fn tighten(edit request: Request, edit rng: Rng) {
 
 fn compare_awkward(seed: u64) -> List<Verdict> {
   var rng = random.new(seed)
-  var request = awkward.request(edit rng)
+  var request = without_mistakes(seed, awkward.request(edit rng))
   if rng.chance(0.5) { tighten(edit request, edit rng) }
   compare(seed, request, pick<Places>(edit rng, [0, 1, 2, 3, 6, 9, 50]))
 }
