@@ -79,3 +79,25 @@ test "a count that's missing or is a label disqualifies" {
 
   expect answer(request).count(`can't be looked up in table "grouping"`) == 2
 }
+
+// Asks for a pump. The table halves the size that its first row names.
+fn pumps_with(first: Str, second: sizing.Cell) -> Request {
+  rows = [Row { cells: [:label(first)], factor: 0.5 }, Row { cells: [second], factor: 1 }]
+  Request {
+    catalog: [size_of("P40", 40), size_of("P60", 60)],
+    tables: [Table { name: "age", corrects: ["load"], columns: [:size_name], rows }],
+    demands: [Demand { name: "peak", rating: "load", amount: 35 }],
+  }
+}
+
+test "a misspelled size is refused if a catch-all row would apply in its place" {
+  expect answer(pumps_with("P4O", :anything))
+    == `row 1 of table "age" names "P4O", which isn't in the catalog`
+  expect answer(pumps_with("P40", :anything)).starts_with("Chosen: P60\n")
+}
+
+test "without a catch-all, a row may name a size that isn't in the catalog" {
+  report = answer(pumps_with("P4O", :label("P60")))
+  expect report.starts_with("Chosen: P60\n")
+  expect report.ends_with("P40        peak  outside table \"age\" (size = \"P40\")\n")
+}
