@@ -483,3 +483,32 @@ test "the package agrees with the model on awkward requests" {
 
 // `stet test --for 5m` goes on to new requests here.
 test "the package agrees with the model on any seed" (seed: u64) { _ = compare_awkward(seed) }
+
+// Misspells a size's name wherever one column has it.
+fn misspell(edit table: Table, at: Size, name: Str) {
+  for edit row in table.rows {
+    if row.cells[at] == :label(name) { row.cells[at] = :label("{name}?") }
+  }
+}
+
+test "misspelling a size in a column never gets an option chosen that would have been ruled out" {
+  var misspellings = 0
+  for seed in 0..5000 {
+    meant = random_request(u64(seed))
+    ruled_out = sizing.select(meant).rejected.map(trial => (trial.position, trial.units))
+    for which, table in meant.tables {
+      at = table.columns.find(:size_name) else continue
+      for size in meant.catalog {
+        var typed = copy meant
+        misspell(edit typed.tables[which], at, size.name)
+        if typed.tables[which] == table { continue }
+        misspellings += 1
+        selection = sizing.select(typed) catch _ { continue }
+        chosen = selection.chosen else continue
+        expect (seed, ruled_out.has((chosen.position, chosen.units))) == (seed, false)
+      }
+    }
+  }
+
+  expect misspellings > 1000
+}
