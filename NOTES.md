@@ -6,8 +6,6 @@
 - **How should units in parallel be written?** Two of "P40" print as "2 × P40", and so does one size
   of that name, such as a twin pump or a two-core cable. A report can then both choose and rule out
   "2 × P40". It could quote the name instead, or always give the count.
-- **Should a row for a size that isn't in the catalog be refused?** It isn't, so that a catalog can be
-  filtered. But if the name is misspelled and another row covers every size, its factor is lost.
 - **Should a report mention the options that `max_units` forbids?** It doesn't, since no demand ruled
   them out. If all are forbidden, it says "No option is adequate." and gives no reason.
 

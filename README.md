@@ -74,6 +74,15 @@ column: `:anything`, `:label(text)`, `:exactly(n)`, `:at_most(n)`, `:at_least(n)
   the reverse, the size is disqualified. So don't mix labels and numbers in one column.
 - A request is refused if a `:units_plus` column's condition is below zero. Zero and fractions are
   allowed, and so is a negative condition that only other columns read.
+- A request is refused if a `:size_name` column has both an `:anything` and a label that names no
+  size in the catalog, unless the catalog is empty. Without an `:anything` in that column, rows may
+  name other sizes, so a catalog can be filtered.
+
+That last check can't catch every misspelling. A row's factor is still lost without a word if:
+- The name that you typed is another size's, or you left the size's row out and a catch-all applies.
+- The column has no `:anything`, but another row that spells the size rightly applies as well.
+- The label is for a condition or a property, and another row applies. There's no list of those
+  labels to check it against.
 
 Numbers are decimals with up to six places, below about 9.2 trillion. `Number.read(text)` reads one,
 and returns none rather than rounding it. Ratings, factors, demands and margins are Amounts, which
@@ -120,7 +129,7 @@ Of every answer from `select`:
 - The governing demand is the first that disqualified the size, or else the first with the least
   headroom. A demand of zero counts as having the most.
 - `select` fails exactly when the request has one of the mistakes in `BadRequest`, and the one that
-  it names is really there. With an empty catalog, no rating counts as unknown.
+  it names is really there. With an empty catalog, no rating or size counts as unknown.
 
 Of the figures that people read:
 - `Figures` rounds what's required up and the rest down, by less than one step, to the places that

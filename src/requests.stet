@@ -37,6 +37,8 @@ pub type BadRequest =
   | empty_range(table: Text, row: Int)
   // A `:units_plus` column would give the factor for fewer units than there are.
   | negative_count(table: Text, condition: Text)
+  // If the label is a size that's misspelled, an `:anything` in its column would apply instead.
+  | unknown_size(table: Text, row: Int, label: Text)
 
 BadRequest is Shown {
   fn text(self) -> Text {
@@ -52,6 +54,8 @@ BadRequest is Shown {
       :empty_range(table, row) => "row {row} of table \"{table}\" has a range with nothing in it"
       :negative_count(table, condition) =>
         "table \"{table}\" adds \"{condition}\" to the units, but it's below zero"
+      :unknown_size(table, row, label) =>
+        "row {row} of table \"{table}\" names \"{label}\", which isn't in the catalog"
     }
 
     as_one_line(message)
@@ -65,7 +69,20 @@ internal spec fn Request.is_valid(self) -> Bool {
     and are_distinct(@demands.map(demand => demand.name))
     and are_distinct(@tables.map(table => table.name))
     and (every table in @tables { is_valid_table(table, @catalog) })
-    and every table in @tables { has_valid_counts(table, @conditions) }
+    and every table in @tables {
+      has_valid_counts(table, @conditions) and has_valid_sizes(table, @size_names())
+    }
+}
+
+fn Request.size_names(self) -> Set<Text> {
+  // The claims call this too, so they'd share a slip in it.
+  claim every name: Text {
+    result.has(name) == any size in @catalog { size.name == name }
+  }
+
+  claim result.is_empty() == @catalog.is_empty()
+
+  Set.of(@catalog.map(size => size.name))
 }
 
 spec fn are_distinct(names: [Text]) -> Bool {
@@ -92,6 +109,29 @@ spec fn is_negative(name: Str, conditions: Map<Text, Value>) -> Bool {
   conditions.get(name) is some(:number(n)) and n.units < 0
 }
 
+spec fn has_valid_sizes(table: Table, sizes: Set<Text>) -> Bool {
+  sizes.is_empty() or every at in 0..table.columns.size {
+    if catches_any_size(table, at) {
+      every row in table.rows {
+        not (row.cells.get(at) is some(:label(label)) and not sizes.has(label))
+      }
+    }
+  }
+}
+
+// Whether this column reads the size's name, and has `:anything` in some row.
+spec fn catches_any_size(table: Table, at: Int) -> Bool {
+  table.columns.get(at) is some(:size_name)
+    and any row in table.rows { row.cells.get(at) is some(:anything) }
+}
+
+// Whether a row has this label in a column that catches any size.
+spec fn names_beside_catch_all(table: Table, row: Int, label: Str) -> Bool {
+  1 <= row <= table.rows.size and any at, cell in table.rows[row - 1].cells {
+    cell is :label(text) and text == label and catches_any_size(table, at)
+  }
+}
+
 // Whether a request really has this mistake, in the place that it names.
 internal spec fn Request.has_mistake(self, mistake: BadRequest) -> Bool {
   match mistake {
@@ -107,6 +147,11 @@ internal spec fn Request.has_mistake(self, mistake: BadRequest) -> Bool {
     :negative_count(name, condition) => is_negative(condition, @conditions)
       and any table in @tables {
         table.name == name and table.columns.has(:units_plus(condition))
+      }
+    :unknown_size(name, row, label) => not @catalog.is_empty()
+      and (every size in @catalog { size.name != label })
+      and any table in @tables {
+        table.name == name and names_beside_catch_all(table, row, label)
       }
   }
 }
@@ -139,7 +184,12 @@ internal fn Request.validate(self) fails BadRequest {
   if first_repeat(@demands.map(demand => demand.name)) is some(name) { fail :repeated_demand(name) }
   if first_repeat(@tables.map(table => table.name)) is some(name) { fail :repeated_table(name) }
   for table in @tables { validate_table(table, @catalog) }
-  for table in @tables { validate_counts(table, @conditions) }
+
+  sizes = @size_names()
+  for table in @tables {
+    validate_counts(table, @conditions)
+    validate_sizes(table, sizes)
+  }
 }
 
 fn first_repeat(names: [Text]) -> Text? {
@@ -188,6 +238,33 @@ fn validate_counts(table: Table, conditions: Map<Text, Value>) fails BadRequest 
   for column in table.columns {
     if column is :units_plus(name) and conditions.get(name) is some(:number(count)) and count < 0 {
       fail :negative_count(table.name, name)
+    }
+  }
+}
+
+// Where a column has no `:anything`, a misspelled size is just outside the table. So there a row
+// may name any size, which lets a catalog be filtered.
+fn validate_sizes(table: Table, sizes: Set<Text>) fails BadRequest {
+  proved require every row in table.rows { row.cells.size == table.columns.size }
+  claim succeeds == has_valid_sizes(table, sizes)
+  claim if fails mistake {
+    mistake is :unknown_size(name, row, label)
+      and name == table.name
+      and names_beside_catch_all(table, row, label)
+      and not sizes.is_empty()
+      and not sizes.has(label)
+  }
+
+  if sizes.is_empty() { return }
+  for at, column in table.columns {
+    if column is not :size_name or not table.rows.any(row => row.cells[at] is :anything) {
+      continue
+    }
+
+    for index, row in table.rows {
+      if row.cells[at] is :label(label) and not sizes.has(label) {
+        fail :unknown_size(table.name, index + 1, label)
+      }
     }
   }
 }

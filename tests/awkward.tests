@@ -1,6 +1,6 @@
 // Generates requests that are easy to get wrong. Their numbers use all six places, are of any size
 // and sign, and lie on or just beside each other. Their names and labels are nearly the same. Some
-// have a negative count, and have to be refused.
+// have a negative count or an unknown size, and have to be refused.
 
 import random { Rng }
 import sizing {

@@ -91,8 +91,9 @@ fn pumps_with(first: Str, second: sizing.Cell) -> Request {
 }
 
 test "a misspelled size is refused if a catch-all row would apply in its place" {
-  expect answer(pumps_with("P4O", :anything))
-    == `row 1 of table "age" names "P4O", which isn't in the catalog`
+  request = pumps_with("P4O", :anything)
+  expect sizing.select(request) fails :unknown_size("age", 1, "P4O")
+  expect answer(request) == `row 1 of table "age" names "P4O", which isn't in the catalog`
   expect answer(pumps_with("P40", :anything)).starts_with("Chosen: P60\n")
 }
 
@@ -100,4 +101,23 @@ test "without a catch-all, a row may name a size that isn't in the catalog" {
   report = answer(pumps_with("P4O", :label("P60")))
   expect report.starts_with("Chosen: P60\n")
   expect report.ends_with("P40        peak  outside table \"age\" (size = \"P40\")\n")
+}
+
+test "a misspelled size is refused after the catch-all, and if nothing would look it up" {
+  label = each("P4O", "p40", "P40 ", "")
+  var request = pumps_with(label, :anything)
+  request.tables[0].rows.reverse()
+  request.demands[0].rating = each("load", "reach")
+  expect sizing.select(request) fails :unknown_size("age", 2, _)
+}
+
+test "with an empty catalog, no size is unknown" {
+  expect sizing.select(Request { ..pumps_with("P4O", :anything), catalog: [] }).chosen is none
+}
+
+test "a catch-all counts only in the label's own column" {
+  var request = pumps_with("P4O", :label("P60"))
+  request.tables[0].columns.push(each<sizing.Column>(:size_name, :condition("site")))
+  for edit row in request.tables[0].rows { row.cells.push(:anything) }
+  expect answer(request).starts_with("Chosen: P60\n")
 }

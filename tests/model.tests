@@ -304,6 +304,7 @@ fn selection_text(verdicts: [Verdict]) -> Text {
 
 // Lists the mistakes that a generated request can have, and mends each one.
 fn mend(edit request: Request) -> List<BadRequest> {
+  sizes = request.catalog.map(size => size.name)
   var mistakes = List<BadRequest>()
   for edit table in request.tables {
     for at in 0..table.columns.size {
@@ -312,6 +313,16 @@ fn mend(edit request: Request) -> List<BadRequest> {
           and count < 0 {
         mistakes.push(:negative_count(table.name, name))
         table.columns[at] = :condition(name)
+      }
+
+      has_catch_all = table.rows.map(row => row.cells[at]).has(:anything)
+      if table.columns[at] is :size_name and has_catch_all {
+        for row in 0..table.rows.size {
+          if table.rows[row].cells[at] is :label(label) and not sizes.has(label) {
+            mistakes.push(:unknown_size(table.name, row + 1, label))
+            table.rows[row].cells[at] = :label(sizes[row % sizes.size])
+          }
+        }
       }
     }
   }
@@ -425,7 +436,8 @@ fn random_request(seed: u64) -> Request {
 test "the package agrees with the model on small whole numbers, which often tie" {
   var chosen_later = 0, exact_fits = 0
   for seed in 0..5000 {
-    verdicts = compare(u64(seed), random_request(u64(seed)), Places(seed % 4))
+    request = without_mistakes(u64(seed), random_request(u64(seed)))
+    verdicts = compare(u64(seed), request, Places(seed % 4))
     if verdicts.last() is some(last) and last.is_adequate {
       if verdicts.size > 1 { chosen_later += 1 }
       if last.governing.figures[4].without_trailing_zeros() == "0%" { exact_fits += 1 }
@@ -494,7 +506,7 @@ fn misspell(edit table: Table, at: Size, name: Str) {
 test "misspelling a size in a column never gets an option chosen that would have been ruled out" {
   var misspellings = 0
   for seed in 0..5000 {
-    meant = random_request(u64(seed))
+    meant = without_mistakes(u64(seed), random_request(u64(seed)))
     ruled_out = sizing.select(meant).rejected.map(trial => (trial.position, trial.units))
     for which, table in meant.tables {
       at = table.columns.find(:size_name) else continue
