@@ -65,6 +65,14 @@ fn row_of(check: Check, places: Places) -> List<Text> {
       and reads_as_floor(result[5], spare, places)
   }
 
+  // The capacity reads as at least what's required exactly when the demand is met.
+  claim if check.outcome is :rated(_) {
+    written = figures_of(check, places).capacity.places
+    steps_in(result[3], written) is some(capacity)
+      and steps_in(result[4], written) is some(required)
+      and (capacity >= required) == check.passes()
+  }
+
   claim if check.headroom_percent() is some(headroom) {
     result[6].ends_with("%")
       and reads_as_floor(result[6].bytes[..result[6].size - 1], headroom, places)
@@ -102,6 +110,8 @@ fn reason(check: Check, places: Places) -> Text {
 
 fn figures_of(check: Check, places: Places) -> Figures {
   require check.outcome is :rated(_)
+  claim result.capacity.places == result.required.places
+  claim (result.capacity.steps.value() >= result.required.steps.value()) == check.passes()
 
   Figures.of(check, places) else panic("a check that's rated has figures")
 }
