@@ -1,8 +1,6 @@
 # Notes
 
 ## Open questions about the spec
-- **May an adequate option look short?** Today it may. A rating and a demand of 10.125 print as "has
-  10.12 and needs 10.13 (0.00% headroom)". A report could add places until the two agree instead.
 - **How should units in parallel be written?** Two of "P40" print as "2 × P40", and so does one size
   of that name, such as a twin pump or a two-core cable. A report can then both choose and rule out
   "2 × P40". It could quote the name instead, or always give the count.
@@ -19,6 +17,7 @@
 5. The governing demand is the one with the least headroom.
 6. A rounded figure never makes an option look better than it is.
 7. A mistake in my request that's refused is really there, and every request with one is refused.
+8. In a report, a demand's capacity reads as at least what's required exactly when the demand is met.
 
 ## Other rules
 - The catalog's order says which size is smaller. It's never sorted.

@@ -104,8 +104,10 @@ as a repeated name, or a table that corrects a rating which no size has.
 | `Figures.of(check, places)` | A check's numbers for your own display. What's required is rounded up, and the rest down. |
 | `report(selection)`, `trial_report(trial)` | Those figures as text, to two places unless you pass another number. |
 
-That rounding can make an adequate option look short, as in "has 10.12 and needs 10.13" when both are
-10.125. Go by `is_adequate()` or the headroom, which is negative only for a real shortfall.
+That rounding can make a demand that's met look short, as 10.12 against 10.13 when both are 10.125. A
+report then gives that demand's figures, all but its headroom, the fewest extra places at which it
+doesn't: "has 10.125 and needs 10.125". `Figures.of` never adds places, so in your own display go by
+`check.passes()` or the headroom, which is negative only for a real shortfall.
 
 ## What's proved
 `select`, `report` and `trial_report` always end, and never overflow or panic, unless memory or the
@@ -135,7 +137,9 @@ Of the figures that people read:
 - `Figures` rounds what's required up and the rest down, by less than one step, to the places that
   were asked for. Any shortfall shows in them, however small. Each prints as its exact value.
 - The same rounding holds for the text of each figure in a report's row for a demand, even a
-  disqualified one, and for the two figures in "has … and needs …".
+  disqualified one, and for the two figures in "has … and needs …", apart from any extra places.
+- In both of those, the capacity reads as at least what's required exactly when the demand is met.
+  Places are added only to a demand that's met, never to its headroom, and no more than that takes.
 
 ### What's only tested
 The proofs about figures in reports stop at one row or one reason. These are only tested:

@@ -1,5 +1,6 @@
 // Checks one demand against one option: a size, and a number of units of it.
 
+import big
 import ./numbers { Amount, Exact, million }
 import ./tables { Situation, Table }
 
@@ -81,6 +82,14 @@ spec fn Demand.required(self) -> Fraction {
   }
 }
 
+// What's required has an amount's six places, a margin's six, and two more for the percentage.
+internal const required_places = 14
+
+// Whether what's required can be written exactly with that many places.
+internal spec fn Check.requires_a_decimal(self) -> Bool {
+  @required.bottom() == big.power(10, required_places)
+}
+
 // What it means to meet a demand, in integers of unlimited size.
 internal spec fn Demand.is_met(self, tables: [Table], situation: Situation) -> Bool {
   capacity = @capacity(tables, situation)
@@ -147,7 +156,7 @@ internal spec fn Check.is_right(
 }
 
 internal fn Demand.check(self, tables: [Table], situation: Situation) -> Check {
-  claim result.is_right(self, tables, situation)
+  claim result.is_right(self, tables, situation) and result.requires_a_decimal()
   claim result.passes() == @is_met(tables, situation)
   claim if result.outcome is :rated(_) and result.required.top() <= 0 { result.passes() }
 

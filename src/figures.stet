@@ -1,7 +1,7 @@
 // A check's numbers, rounded for people to read. No decision is made from these.
 
 import big
-import ./checks { Check }
+import ./checks { Check, required_places }
 import ./numbers { Exact, Places, Rounded }
 
 // What's required is rounded up, and everything else down. So a check that only just passes can
@@ -59,6 +59,79 @@ pub fn Figures.of(check: Check, places: Places) -> Figures? {
 
   proof rounding_keeps_order(rating.capacity, check.required, figures.capacity, figures.required)
   figures
+}
+
+// Returns the figures that a report shows. If a check passes but would look short, all but the
+// headroom get the fewest extra places at which it doesn't.
+internal fn Figures.for_report(check: Check, places: Places) -> Figures {
+  require check.outcome is :rated(_)
+  proved require check.requires_a_decimal()
+  claim result.looks_short() == not check.passes()
+  claim Figures.of(check, result.places()) is some(wider)
+    and Figures.of(check, places) is some(asked)
+    and identical(result, Figures { ..wider, headroom_percent: asked.headroom_percent })
+
+  // No place is added without need.
+  claim if check.passes() { result.places() >= places } else { result.places() == places }
+  claim every fewer: Places {
+    if places <= fewer < result.places() { rated_figures(check, fewer).looks_short() }
+  }
+
+  var shown = rated_figures(check, places)
+  headroom_percent = shown.headroom_percent
+  while shown.looks_short() and check.passes() {
+    invariant identical(shown, rated_figures(check, shown.places()))
+    invariant if check.passes() { shown.places() >= places } else { shown.places() == places }
+    invariant every fewer: Places {
+      if places <= fewer < shown.places() { rated_figures(check, fewer).looks_short() }
+    }
+
+    decreases required_places - shown.places()
+
+    if check.outcome is :rated(rating) {
+      proof enough_places_keep_order(
+        check.required, rating.capacity, shown.required, shown.capacity,
+      )
+    }
+
+    shown = rated_figures(check, shown.places() + 1)
+  }
+
+  Figures { ..shown, headroom_percent }
+}
+
+fn rated_figures(check: Check, places: Places) -> Figures {
+  require check.outcome is :rated(_)
+
+  Figures.of(check, places) else panic("a check that's rated has figures")
+}
+
+// The places of every figure but the headroom.
+internal fn Figures.places(self) -> Places { @capacity.places }
+
+fn Figures.looks_short(self) -> Bool {
+  claim result == (@capacity.steps.value() < @required.steps.value())
+
+  @capacity.steps.compare(@required.steps) < 0
+}
+
+// Once there are enough places to write `low` exactly, rounding can't put it above `high`.
+proof fn enough_places_keep_order(low: Exact, high: Exact, ceiling: Rounded, floor: Rounded) {
+  require ceiling.is_ceiling_of(low), floor.is_floor_of(high), floor.places == ceiling.places
+  require low.bottom() == big.power(10, required_places), not high.is_below(low)
+  claim if floor.places >= required_places { ceiling.steps.value() <= floor.steps.value() }
+
+  if floor.places < required_places { return }
+  extra = big.power(10, floor.places - required_places)
+  big.exponents_add(10, required_places, floor.places - required_places)
+  steps = low.top() * extra
+
+  // ceiling <= low
+  scaling_keeps_order(ceiling.steps.value() - 1, steps, low.bottom())
+
+  // low <= high, and so low <= floor.
+  mul_monotonic(low.top() * high.bottom(), high.top() * low.bottom(), extra)
+  scaling_keeps_order(steps, floor.steps.value() + 1, high.bottom())
 }
 
 proof fn rounding_keeps_order(low: Exact, high: Exact, floor: Rounded, ceiling: Rounded) {

@@ -54,20 +54,23 @@ spec fn reads_as_ceiling(text: [u8], exact: Exact, places: Places) -> Bool {
 }
 
 fn row_of(check: Check, places: Places) -> List<Text> {
+  proved require check.requires_a_decimal()
   claim result.size == 7 and result[0] == check.demand
 
   // What's required is never understated, even where the size was disqualified.
-  claim reads_as_ceiling(result[4], check.required, places)
+  claim if check.outcome is :disqualified(_) { reads_as_ceiling(result[4], check.required, places) }
   claim if check.outcome is :rated(rating) {
-    reads_as_floor(result[2], rating.corrected, places)
-      and reads_as_floor(result[3], rating.capacity, places)
+    written = Figures.for_report(check, places).places()
+    reads_as_floor(result[2], rating.corrected, written)
+      and reads_as_floor(result[3], rating.capacity, written)
+      and reads_as_ceiling(result[4], check.required, written)
       and check.spare() is some(spare)
-      and reads_as_floor(result[5], spare, places)
+      and reads_as_floor(result[5], spare, written)
   }
 
   // The capacity reads as at least what's required exactly when the demand is met.
   claim if check.outcome is :rated(_) {
-    written = figures_of(check, places).capacity.places
+    written = Figures.for_report(check, places).places()
     steps_in(result[3], written) is some(capacity)
       and steps_in(result[4], written) is some(required)
       and (capacity >= required) == check.passes()
@@ -83,7 +86,7 @@ fn row_of(check: Check, places: Places) -> List<Text> {
       [check.demand, fault_text(fault), "-", "-", "{check.required.round_up(places)}", "-", "-"]
     }
     :rated(rating) => {
-      shown = figures_of(check, places)
+      shown = Figures.for_report(check, places)
       [
         check.demand,
         working(rating),
@@ -98,22 +101,16 @@ fn row_of(check: Check, places: Places) -> List<Text> {
 }
 
 fn reason(check: Check, places: Places) -> Text {
-  claim if Figures.of(check, places) is some(shown) {
+  proved require check.requires_a_decimal()
+  claim if check.outcome is :rated(_) {
+    shown = Figures.for_report(check, places)
     result.starts_with("has {shown.capacity} and needs {shown.required}")
   }
 
   if check.outcome is :disqualified(fault) { return fault_text(fault) }
-  shown = figures_of(check, places)
+  shown = Figures.for_report(check, places)
   headroom = shown.headroom_percent.map(percent => " ({percent}% headroom)") else ""
   "has {shown.capacity} and needs {shown.required}{headroom}"
-}
-
-fn figures_of(check: Check, places: Places) -> Figures {
-  require check.outcome is :rated(_)
-  claim result.capacity.places == result.required.places
-  claim (result.capacity.steps.value() >= result.required.steps.value()) == check.passes()
-
-  Figures.of(check, places) else panic("a check that's rated has figures")
 }
 
 // Shows the catalog's rating and each factor with all their digits, so that they can be looked up.

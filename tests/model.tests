@@ -135,7 +135,31 @@ fn working(demand: Demand, request: Request, size: CatalogSize, units: Int) -> W
 }
 
 // All that a caller can learn about one check. `figures` is in the order of a report's columns.
-data Finding { demand: Text, passes: Bool, basis: Basis, figures: List<Text> }
+// `widened` is what a report shows in their place, if they'd make a demand that's met look short.
+data Finding {
+  demand: Text,
+  passes: Bool,
+  basis: Basis,
+  figures: List<Text>,
+  widened: List<Text>? = none,
+}
+
+fn Finding.reported(self) -> List<Text> { @widened else @figures }
+
+// Lists the corrected rating, the capacity, what's required and what's spare.
+fn amounts_shown(found: Working, needs: Fraction, places: Places) -> List<Text> {
+  [
+    found.corrected.shown(places),
+    found.has.shown(places),
+    needs.shown(places, up: true),
+    found.has.plus(needs.negated()).shown(places),
+  ]
+}
+
+// Compares the capacity with what's required as a reader would, by their digits.
+fn reads_short(figures: [Text]) -> Bool {
+  (figures[1].size, figures[1]) < (figures[2].size, figures[2])
+}
 
 type Basis = rated(nominal: Amount, factors: List<(Text, Amount)>) | disqualified(Fault)
 
@@ -159,17 +183,18 @@ fn finding_on(
 
   multiple: Fraction? = if demand.amount > 0 { found.has.times(needs.inverse()) } else { none }
   headroom = multiple.map(times => times.plus(fraction(-1)).times(fraction(100)))
-  finding = Finding {
+  percent: List<Text> = [headroom.map(exact => "{exact.shown(places)}%") else "-"]
+  var finding = Finding {
     demand: demand.name,
     passes: not found.has.is_below(needs),
     basis: :rated(found.nominal, found.factors),
-    figures: [
-      found.corrected.shown(places),
-      found.has.shown(places),
-      required,
-      found.has.plus(needs.negated()).shown(places),
-      headroom.map(percent => "{percent.shown(places)}%") else "-",
-    ],
+    figures: amounts_shown(found, needs, places) + percent,
+  }
+
+  var more = places
+  while finding.passes and reads_short(finding.reported()) {
+    more += 1
+    finding.widened = amounts_shown(found, needs, more) + percent
   }
 
   (finding, multiple)
@@ -248,6 +273,15 @@ fn verdict_of(trial: Trial, places: Places) -> Verdict {
   }
 }
 
+// Leaves out what only a report shows.
+fn Verdict.unwidened(self) -> Verdict {
+  Verdict {
+    ..self,
+    findings: @findings.map(finding => Finding { ..finding, widened: none }),
+    governing: Finding { ..@governing, widened: none },
+  }
+}
+
 fn option_text(verdict: Verdict) -> Text {
   if verdict.units > 1 { "{verdict.units} × {verdict.size}" } else { verdict.size }
 }
@@ -268,7 +302,7 @@ fn basis_text(basis: Basis) -> Text {
 
 fn reason_text(finding: Finding) -> Text {
   if finding.basis is :disqualified(_) { return basis_text(finding.basis) }
-  [_, has, needs, _, headroom] = finding.figures else panic("there are five figures")
+  [_, has, needs, _, headroom] = finding.reported() else panic("there are five figures")
   if headroom == "-" { return "has {has} and needs {needs}" }
   "has {has} and needs {needs} ({headroom} headroom)"
 }
@@ -279,7 +313,7 @@ fn trial_text(verdict: Verdict) -> Text {
   ]
   for finding in verdict.findings {
     names: List<Text> = [finding.demand, basis_text(finding.basis)]
-    rows.push(names + finding.figures)
+    rows.push(names + finding.reported())
   }
 
   governing = "Governing demand: {verdict.governing.demand}, {reason_text(verdict.governing)}"
@@ -349,7 +383,8 @@ fn compare(seed: u64, request: Request, places: Places) -> List<Verdict> {
   selection = sizing.select(request)
   var trials = copy selection.rejected
   if selection.chosen is some(chosen) { trials.push(chosen) }
-  expect (seed, trials.map(trial => verdict_of(trial, places))) == (seed, verdicts)
+  expect (seed, trials.map(trial => verdict_of(trial, places)))
+    == (seed, verdicts.map(verdict => verdict.unwidened()))
   expect (selection.chosen is not none) == verdicts.any(verdict => verdict.is_adequate)
 
   expect sizing.report(selection, places) == selection_text(verdicts)
@@ -475,6 +510,7 @@ test "the package agrees with the model on awkward requests" {
     for at, verdict in compare_awkward(u64(seed)) {
       if verdict.is_adequate and at > 0 { seen.increment("chosen later") }
       if verdict.is_adequate and verdict.units > 1 { seen.increment("chosen in parallel") }
+      if verdict.governing.widened is not none { seen.increment("needs more places") }
       match verdict.governing.basis {
         :disqualified(:no_rating(_)) => seen.increment("no rating")
         :disqualified(:outside_table(_, _)) => seen.increment("outside a table")
@@ -489,8 +525,8 @@ test "the package agrees with the model on awkward requests" {
     }
   }
 
-  // The requests would show little unless each of the eight things above came up often.
-  expect seen.size == 8 and seen.all((_, count) => count > 100)
+  // The requests would show little unless each of the nine things above came up often.
+  expect seen.size == 9 and seen.all((_, count) => count > 100)
 }
 
 // `stet test --for 5m` goes on to new requests here.

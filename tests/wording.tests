@@ -1,6 +1,6 @@
 // A report has to say what it means to someone who can see nothing else.
 
-import sizing { Amount, CatalogSize, Demand, Figures, Places, Request, Selection }
+import sizing { Amount, CatalogSize, Demand, Figures, Places, Request, Row, Selection, Table }
 
 fn select_from(sizes: [(Text, Amount)], amount: Amount) -> Selection {
   sizing.select(request_for(sizes, amount))
@@ -46,4 +46,38 @@ test "a report adds the fewest places that will do" {
   expect report_on(10.1259, 10.1251).ends_with("10.1259   10.1259   10.1251  0.0008     0.00%\n")
   expect report_on(10.139, 10.121).contains("has 10.13 and needs 10.13 (0.17% headroom)")
   expect report_on(10.5, 10.2, 0).contains("has 10.5 and needs 10.2 (2% headroom)")
+}
+
+test "only a demand that's met and would look short gets more places, even in a rejected option" {
+  var request = request_for([("A", 10.125)], 10.125)
+  request.demands.push(Demand { name: "base", rating: "flow", amount: 5.001 })
+  request.demands.push(Demand { name: "surge", rating: "flow", amount: 10.126 })
+  expect sizing.trial_report(sizing.select(request).rejected[0]) == """
+    A
+    Governing demand: surge, has 10.12 and needs 10.13 (-0.01% headroom)
+
+    Demand  Rating and corrections  Corrected  Capacity  Required  Spare  Headroom
+    peak    10.125                     10.125    10.125    10.125  0.000     0.00%
+    base    10.125                      10.12     10.12      5.01   5.12   102.45%
+    surge   10.125                      10.12     10.12     10.13  -0.01    -0.01%
+
+    """
+}
+
+test "an exact fit can need 14 places, and any more that were asked for are kept" {
+  var request = request_for([("A", 0.000001)], 0.000001)
+  request.demands[0].margin_percent = 0.000001
+
+  // These multiply to 1.00000001.
+  request.tables = [table_of("wear", 0.17), table_of("boost", 5.882353)]
+  selection = sizing.select(request)
+  exact = "0.00000100000001"
+  expect sizing.report(selection, each<Places>(0, 2, 13, 14))
+    .contains("has {exact} and needs {exact} (")
+  padded = exact.pad_end(257, '0')
+  expect sizing.report(selection, 255).contains("has {padded} and needs {padded} (")
+}
+
+fn table_of(name: Str, factor: Amount) -> Table {
+  Table { name, corrects: ["flow"], columns: [], rows: [Row { cells: [], factor }] }
 }
