@@ -81,3 +81,20 @@ test "an exact fit can need 14 places, and any more that were asked for are kept
 fn table_of(name: Str, factor: Amount) -> Table {
   Table { name, corrects: ["flow"], columns: [], rows: [Row { cells: [], factor }] }
 }
+
+fn twin_pumps_for(amount: Amount) -> Text {
+  request = request_for([("P40", 40), ("2 × P40", 70)], amount)
+  sizing.report(sizing.select(Request { ..request, unit_counts: [1, 2] }))
+}
+
+test "a size whose name has × in it is quoted" {
+  expect twin_pumps_for(75).starts_with("Chosen: 2 × P40\n")
+  expect twin_pumps_for(75).ends_with("""
+    Ruled out  By    Because
+    P40        peak  has 40.00 and needs 75.00 (-46.67% headroom)
+    "2 × P40"  peak  has 70.00 and needs 75.00 (-6.67% headroom)
+
+    """)
+
+  expect twin_pumps_for(100).starts_with("Chosen: 2 × \"2 × P40\"\n")
+}
