@@ -98,3 +98,27 @@ test "a size whose name has × in it is quoted" {
 
   expect twin_pumps_for(100).starts_with("Chosen: 2 × \"2 × P40\"\n")
 }
+
+// Lists every name that's made of up to this many pieces.
+fn names_from(pieces: [Text], most: Int) -> List<Text> {
+  var names: List<Text> = [""]
+  for _ in 0..most {
+    names += names.flat_map(name => pieces.map(piece => name + piece))
+  }
+
+  Set.of(names).keys()
+}
+
+test "no two options print alike, though their names look like counts and quotes" {
+  names = names_from(["P", "2", "2 × ", "×", "\""], 4)
+  request = request_for(names.map(name => (name, Amount(0))), 1)
+  selection = sizing.select(Request { ..request, unit_counts: [1, 2, 22] })
+  options = 3 * names.size
+
+  headings = selection.rejected.map(trial => Text(sizing.trial_report(trial).lines()[0]))
+  expect Set.of(headings).size == options
+
+  // The rows differ in nothing but the option's name.
+  rows = sizing.report(selection).lines().filter(line => line.ends_with("headroom)"))
+  expect Set.of(rows.map(row => Text(row))).size == options
+}
