@@ -1,9 +1,6 @@
 # Notes
 
 ## Open questions about the spec
-- **How should units in parallel be written?** Two of "P40" print as "2 × P40", and so does one size
-  of that name, such as a twin pump or a two-core cable. A report can then both choose and rule out
-  "2 × P40". It could quote the name instead, or always give the count.
 - **Should a report mention the options that `max_units` forbids?** It doesn't, since no demand ruled
   them out. If all are forbidden, it says "No option is adequate." and gives no reason.
 

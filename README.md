@@ -109,6 +109,9 @@ report then gives that demand's figures, all but its headroom, the fewest extra 
 doesn't: "has 10.125 and needs 10.125". `Figures.of` never adds places, so in your own display go by
 `check.passes()` or the headroom, which is negative only for a real shortfall.
 
+A report writes two of P40 as `2 × P40`. If a size's own name has a "×", it's put in double quotes,
+as in `"2 × P40"` for one twin pump and `2 × "2 × P40"` for two.
+
 ## What's proved
 `select`, `report` and `trial_report` always end, and never overflow or panic, unless memory or the
 stack runs out. The only recursion is in the `big` library's arithmetic on very long numbers.
@@ -148,6 +151,7 @@ The proofs about figures in reports stop at one row or one reason. These are onl
 - The text of a report's "Rating and corrections" column, and of the headroom in a reason.
 - The text of what a table was asked, as in `ambient = 65`, and of a `BadRequest`.
 - That no name or label can add a line to a report or a refusal, or control a terminal.
+- That a count of units can't be confused with a size's name.
 - That allowing more options after the chosen one adds almost no time.
 - The default values of fields, and that `Number.read`, `Amount.of` and `Units.of` refuse bad input.
 

@@ -37,8 +37,10 @@ pub fn of_trial(trial: Trial, places: Places) -> Text {
   "{heading}\n\n{unicode.format_table(rows, [:left, :left, :right, :right, :right, :right, :right])}"
 }
 
+// Without the quotes, a size named "2 × P40" would look like two of P40.
 fn option_name(trial: Trial) -> Text {
-  if trial.units == 1 { trial.size } else { "{trial.units} × {trial.size}" }
+  size: Text = if trial.size.contains("×") { "\"{trial.size}\"" } else { trial.size }
+  if trial.units == 1 { size } else { "{trial.units} × {size}" }
 }
 
 // Whether someone who reads this text gets the greatest such decimal that isn't above `exact`.

@@ -7,7 +7,7 @@ import sizing {
   Amount, CatalogSize, Cell, Column, Demand, Number, Request, Row, Table, Units, Value,
 }
 
-const labels: List<Text> = ["PVC", "PVC-90", "pvc", " PVC", "PVC ", "uPVC", ""]
+const labels: List<Text> = ["PVC", "PVC-90", "pvc", " PVC", "PVC ", "uPVC", "2 × PVC", ""]
 const ratings: List<Text> = ["flow", "Flow", "flow ", "flow rate"]
 
 // Conditions and properties both go by these names.

@@ -283,7 +283,9 @@ fn Verdict.unwidened(self) -> Verdict {
 }
 
 fn option_text(verdict: Verdict) -> Text {
-  if verdict.units > 1 { "{verdict.units} × {verdict.size}" } else { verdict.size }
+  count = if verdict.units > 1 { "{verdict.units} × " } else { "" }
+  quote = if verdict.size.char_list().has('×') { "\"" } else { "" }
+  "{count}{quote}{verdict.size}{quote}"
 }
 
 fn basis_text(basis: Basis) -> Text {
