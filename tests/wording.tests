@@ -122,3 +122,17 @@ test "no two options print alike, though their names look like counts and quotes
   rows = sizing.report(selection).lines().filter(line => line.ends_with("headroom)"))
   expect Set.of(rows.map(row => Text(row))).size == options
 }
+
+const nothing_allowed = "No option is allowed: the catalog is empty, or each size's max_units is below every unit count.\n"
+
+test "a report says so if no option is allowed" {
+  var request = Request { ..request_for([("A", 10)], 15), unit_counts: [2] }
+  request.catalog[0].max_units = 1
+  selection = sizing.select(request)
+  expect selection.chosen is none and selection.rejected.is_empty()
+  expect sizing.report(selection) == nothing_allowed
+  expect sizing.report(select_from([], 15)) == nothing_allowed
+
+  request.unit_counts = [1, 2]
+  expect sizing.report(sizing.select(request)).starts_with("No option is adequate.\n")
+}
