@@ -136,3 +136,25 @@ test "a report says so if no option is allowed" {
   request.unit_counts = [1, 2]
   expect sizing.report(sizing.select(request)).starts_with("No option is adequate.\n")
 }
+
+type FewUnits = Int where 1 <= it <= 4
+
+test "a report that chooses nothing gives a reason that's true" (
+  limits: List<FewUnits?>,
+  count: FewUnits,
+  other_count: FewUnits,
+) {
+  var request = request_for(List.filled_by(limits.size, at => ("size {at}", Amount(1))), 5)
+  request.unit_counts = [count, other_count]
+  for at, limit in limits {
+    request.catalog[at].max_units = limit.map(most => sizing.Units(most))
+  }
+
+  report = sizing.report(sizing.select(request))
+  if limits.all(limit => limit is some(most) and most < min(count, other_count)) {
+    expect report == nothing_allowed
+  } else {
+    expect report.starts_with("No option is adequate.\n\nRuled out")
+      and report.contains("needs 5.00")
+  }
+}
