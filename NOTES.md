@@ -1,8 +1,7 @@
 # Notes
 
 ## Open questions about the spec
-- **Should a report mention the options that `max_units` forbids?** It doesn't, since no demand ruled
-  them out. If all are forbidden, it says "No option is adequate." and gives no reason.
+None.
 
 ## Rules that must always hold
 1. What I'm given meets every one of my demands, with its margin, in exact arithmetic.
@@ -27,9 +26,9 @@
 - If several demands tie, or several disqualify a size, the first in the request governs.
 - A size that lacks a demanded rating is disqualified, even by a demand of zero.
 - If several tables would disqualify a size for one demand, the first in the request is named.
-- A table that corrects no demanded rating isn't looked up, but a mistake in it is still refused.
+- A table that corrects no demanded rating isn't looked up.
 - A factor may be 0, or above 1.
-- An empty catalog has no adequate option. An empty list of demands or of unit counts is refused.
+- An empty list of demands or of unit counts is refused.
 - Names and labels are compared exactly, including their case and spaces.
 - A report or a refusal's message shows each control character in a name or a label as �, and leaves
   out invisible direction marks. The fields of a `Selection` or a `BadRequest` keep what was given.

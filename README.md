@@ -93,7 +93,8 @@ more is better, as in amp-meters per volt.
 ## What you get
 `select` returns a `Selection`. Its `chosen` is a `Trial`, or none if nothing is adequate, and its
 `rejected` has a `Trial` for each option before that. It fails with a `BadRequest` for a mistake such
-as a repeated name, or a table that corrects a rating which no size has.
+as a repeated name, or a table that corrects a rating which no size has. A mistake in a table is
+refused even if the table corrects no rating that's demanded.
 
 | | |
 |-|-|
@@ -111,6 +112,9 @@ doesn't: "has 10.125 and needs 10.125". `Figures.of` never adds places, so in yo
 
 A report writes two of P40 as `2 × P40`. If a size's own name has a "×", it's put in double quotes,
 as in `"2 × P40"` for one twin pump and `2 × "2 × P40"` for two.
+
+Options that `max_units` forbids aren't listed. If it forbids them all, or the catalog is empty,
+nothing is chosen or rejected, and the report is one line that begins "No option is allowed".
 
 ## What's proved
 `select`, `report` and `trial_report` always end, and never overflow or panic, unless memory or the
@@ -158,6 +162,7 @@ The proofs about figures in reports stop at one row or one reason. These are onl
 The tests compare every figure, reason and report with a plain model's, on over 10,000 generated
 requests. Half have small whole numbers, which often tie. The rest have negative, six-place and huge
 numbers, names and labels that are nearly the same, and demands within a millionth of a capacity.
+One with a negative count or an unknown size has to be refused, and is then mended and compared.
 A script runs a request with 20,000 options, and one with 2,000 tables.
 
 An `Amount` or a `Units` that you convert from a plain number is checked at run time. `Amount(n)`

@@ -12,6 +12,7 @@ import ./trials { Trial }
 pub fn of_selection(selection: Selection, places: Places) -> Text {
   verdict = match selection.chosen {
     some(chosen) => "Chosen: {of_trial(chosen, places)}"
+    none if selection.rejected.is_empty() => "No option is allowed: the catalog is empty, or each size's max_units is below every unit count.\n"
     none => "No option is adequate.\n"
   }
 

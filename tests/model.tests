@@ -324,6 +324,10 @@ fn trial_text(verdict: Verdict) -> Text {
 }
 
 fn selection_text(verdicts: [Verdict]) -> Text {
+  if verdicts.is_empty() {
+    return "No option is allowed: the catalog is empty, or each size's max_units is below every unit count.\n"
+  }
+
   var text = "No option is adequate.\n"
   var rows: List<List<Text>> = [["Ruled out", "By", "Because"]]
   for verdict in verdicts {
