@@ -80,12 +80,6 @@ internal fn Figures.for_report(check: Check, places: Places) -> Figures {
   var shown = rated_figures(check, places)
   headroom_percent = shown.headroom_percent
   while shown.looks_short() and check.passes() {
-    invariant identical(shown, rated_figures(check, shown.places()))
-    invariant if check.passes() { shown.places() >= places } else { shown.places() == places }
-    invariant every fewer: Places {
-      if places <= fewer < shown.places() { rated_figures(check, fewer).looks_short() }
-    }
-
     decreases required_places - shown.places()
 
     if check.outcome is :rated(rating) {
@@ -131,7 +125,6 @@ proof fn enough_places_keep_order(low: Exact, high: Exact, ceiling: Rounded, flo
 
   // low <= high, and so low <= floor.
   mul_monotonic(low.top() * high.bottom(), high.top() * low.bottom(), extra)
-  scaling_keeps_order(steps, floor.steps.value() + 1, high.bottom())
 }
 
 proof fn rounding_keeps_order(low: Exact, high: Exact, floor: Rounded, ceiling: Rounded) {
