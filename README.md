@@ -163,7 +163,8 @@ The tests compare every figure, reason and report with a plain model's, on over 
 requests. Half have small whole numbers, which often tie. The rest have negative, six-place and huge
 numbers, names and labels that are nearly the same, and demands within a millionth of a capacity.
 One with a negative count or an unknown size has to be refused, and is then mended and compared.
-A script runs a request with 20,000 options, and one with 2,000 tables.
+A script runs a request with 20,000 options, one with 2,000 tables, and one whose table names
+100,000 sizes.
 
 An `Amount` or a `Units` that you convert from a plain number is checked at run time. `Amount(n)`
 and `Units(n)` panic if it's out of range, where `.of(n)` returns none.

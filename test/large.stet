@@ -1,5 +1,5 @@
-// Runs a large request in which only the last of 20,000 options is adequate, and a rating whose
-// corrections have thousands of digits.
+// Runs a large request in which only the last of 20,000 options is adequate, a rating whose
+// corrections have thousands of digits, and a table that names 100,000 sizes.
 
 import sizing { Amount, CatalogSize, Demand, Number, Request, Row, Table }
 
@@ -54,7 +54,21 @@ fn try_many_tables() {
   }
 }
 
+fn try_many_names() {
+  catalog = List.filled_by(100_000, at => size_for(Amount(at + 1)))
+  var rows = catalog.map(size => Row { cells: [:label(size.name)], factor: 0.125 })
+  rows.push(Row { cells: [:anything], factor: 1 })
+  selection = sizing.select(Request {
+    catalog,
+    tables: [Table { name: "age", corrects: ["load"], columns: [:size_name], rows }],
+    demands: [Demand { name: "exact fit", rating: "load", amount: 0.125 }],
+  })
+
+  if not sizing.report(selection).contains("has 0.125 and needs 0.125") { panic("wrong figures") }
+}
+
 fn main() {
   try_many_options()
   try_many_tables()
+  try_many_names()
 }
