@@ -125,7 +125,7 @@ Of every answer from `select`:
 - No allowed option that comes before it is adequate. If nothing is chosen, none is adequate.
 - A size is never chosen unless each table that corrects a demanded rating has a row that applies,
   and no row in doubt. The lowest factor of the rows that apply is the one that's used.
-- No table counts fewer units than the chosen option has.
+- No `:units` or `:units_plus` column reads fewer units than the chosen option has.
 - Each column reads the value that it names, to the last digit. A range includes just the ends that
   it says, and a name or a label matches only if it's exactly the same.
 - The rejected options are exactly the allowed ones before the chosen one, in order and once each.
@@ -144,9 +144,10 @@ Of the figures that people read:
 - `Figures` rounds what's required up and the rest down, by less than one step, to the places that
   were asked for. Any shortfall shows in them, however small. Each prints as its exact value.
 - The same rounding holds for the text of each figure in a report's row for a demand, even a
-  disqualified one, and for the two figures in "has … and needs …", apart from any extra places.
+  disqualified one, and for the two figures in "has … and needs …", at the places that they show.
 - In both of those, the capacity reads as at least what's required exactly when the demand is met.
-  Places are added only to a demand that's met, never to its headroom, and no more than that takes.
+  Places are added only to a demand that's met, and no more than that takes. A row's headroom gets
+  none.
 
 ### What's only tested
 The proofs about figures in reports stop at one row or one reason. These are only tested:
