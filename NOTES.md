@@ -4,27 +4,38 @@
 None.
 
 ## Rules that must always hold
-1. What I'm given meets every one of my demands, with its margin, in exact arithmetic.
+A limit is a kind of demand, so a rule about demands covers limits too.
+1. What I'm given meets every one of my demands, and stays within every limit, with their margins,
+   in exact arithmetic.
 2. I'm given the first allowed option that's adequate, and am told that there's none only if none
    is. No size is accepted or passed over because of how another size did.
-3. A size is never chosen if my conditions lie outside a table that corrects a rating I need, or if
-   I left out something that the table needs to know.
+3. A size is never chosen if my conditions lie outside a table that corrects a rating I need or
+   limit, or if I left out something that the table needs to know.
 4. Each option before the chosen one is listed, with a demand that it really doesn't meet.
 5. The governing demand is the one with the least headroom.
 6. A rounded figure never makes an option look better than it is.
 7. A mistake in my request that's refused is really there, and every request with one is refused.
 8. In a report, a demand's capacity reads as at least what's required exactly when the demand is met.
+   So a limit reads as kept exactly when it is.
 
 ## Other rules
 - The catalog's order says which size is smaller. It's never sorted.
 - By default, single units come before pairs.
-- Nothing is interpolated, and the lowest of overlapping rows counts.
+- Nothing is interpolated. The lowest of overlapping rows counts, but for a limit the highest does,
+  even if another demand reads the same rating.
+- An option comes to its rating, times the limit's multiplier and each factor, combined over its
+  units, and then raised by the margin.
+- A limit has to say how units combine. A setting of the other kind of demand can't be given, or is
+  refused.
 - A value of the wrong kind for a row that might apply disqualifies the size.
-- A capacity that's exactly what's required is adequate.
+- A capacity that's exactly what's required is adequate, and so is coming to exactly a limit.
 - Headroom is what's spare as a percentage of what's required, margin included. A demand of zero has
-  none, and governs only if all the demands are zero or it disqualifies the size.
+  none, and governs only if no demand has any or it disqualifies the size.
+- For a limit, the amount counts as the capacity, and what the option comes to as what's required.
+  So an option that comes to zero has no headroom, like a demand of zero.
+- A limit's corrected figure and what the option comes to are rounded up, and the rest down.
 - If several demands tie, or several disqualify a size, the first in the request governs.
-- A size that lacks a demanded rating is disqualified, even by a demand of zero.
+- A size that lacks a demanded rating is disqualified, even by a demand or a multiplier of zero.
 - If several tables would disqualify a size for one demand, the first in the request is named.
 - A table that corrects no demanded rating isn't looked up.
 - A factor may be 0, or above 1.
