@@ -63,7 +63,7 @@ spec fn corrected_rating(rating: Str, tables: [Table], situation: Situation) -> 
 
   before = corrected_rating(rating, tables[..tables.size - 1], situation)
   if not last.corrects.has(rating) { return before }
-  Fraction { top: before.top * last.factor(situation), bottom: before.bottom * million }
+  Fraction { top: before.top * last.lowest_factor(situation), bottom: before.bottom * million }
 }
 
 spec fn Demand.capacity(self, tables: [Table], situation: Situation) -> Fraction {
@@ -107,7 +107,8 @@ spec fn lists_factors(
 ) -> Bool {
   correcting = tables.filter(table => table.corrects.has(rating))
   corrections.size == correcting.size and every at, table in correcting {
-    corrections[at].table == table.name and corrections[at].factor.units == table.factor(situation)
+    corrections[at].table == table.name
+      and corrections[at].factor.units == table.lowest_factor(situation)
   }
 }
 
@@ -179,7 +180,7 @@ fn Demand.rate(self, tables: [Table], situation: Situation) -> Outcome {
     invariant lists_factors(corrections, @rating, tables[..at], situation)
 
     if not table.corrects.has(@rating) { continue }
-    factor = match table.look_up(situation) {
+    factor = match table.look_up(situation, :lower) {
       :factor(found) => found
       :outside => return :disqualified(:outside_table(table.name, table.inputs(situation)))
       :undecided => return :disqualified(:unusable_input(table.name, table.inputs(situation)))

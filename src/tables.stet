@@ -151,8 +151,13 @@ internal spec fn Table.has_factor(self, situation: Situation) -> Bool {
 }
 
 // The lowest factor of the rows that apply, in millionths.
-internal spec fn Table.factor(self, situation: Situation) -> Int {
+internal spec fn Table.lowest_factor(self, situation: Situation) -> Int {
   @rows.filter(row => @applies(row, situation)).map(row => row.factor.units).min() else 0
+}
+
+// The highest of them.
+internal spec fn Table.highest_factor(self, situation: Situation) -> Int {
+  @rows.filter(row => @applies(row, situation)).map(row => row.factor.units).max() else 0
 }
 
 // Whether each column that counts units reads at least as many as there are.
@@ -166,30 +171,45 @@ internal spec fn Table.counts_every_unit(self, situation: Situation) -> Bool {
 
 internal type Lookup = factor(Amount) | outside | undecided
 
-// If several rows apply, the lowest factor counts, so the order of the rows doesn't matter. For the
+// Which of two factors is the worse one for an option.
+internal type Worse = lower | higher
+
+// If several rows apply, the worst factor counts, so the order of the rows doesn't matter. For the
 // same reason, a row that might apply can't be ignored even if another one does.
-internal fn Table.look_up(self, situation: Situation) -> Lookup {
+internal fn Table.look_up(self, situation: Situation, worse: Worse) -> Lookup {
   claim (result is :factor(_)) == @has_factor(situation)
   claim (result is :undecided) == not @is_decided(situation)
-  claim if result is :factor(factor) { factor.units == @factor(situation) }
+  claim if result is :factor(factor) {
+    factor.units == match worse {
+      :lower => @lowest_factor(situation)
+      :higher => @highest_factor(situation)
+    }
+  }
 
   readings = @columns.map(column => situation.reading(column))
-  var lowest: Amount? = none
+  var worst: Amount? = none
   for at, row in @rows {
     invariant every done in @rows[..at] { @applies(done, situation) or @excludes(done, situation) }
     invariant every done in @rows[..at] {
-      if @applies(done, situation) { lowest is some(factor) and factor <= done.factor }
+      if @applies(done, situation) {
+        worst is some(factor)
+          and if worse is :lower { factor <= done.factor } else { factor >= done.factor }
+      }
     }
 
-    invariant if lowest is some(factor) {
+    invariant if worst is some(factor) {
       any done in @rows[..at] { @applies(done, situation) and done.factor == factor }
     }
 
     applies = row.covers(readings) else return :undecided
-    if applies { lowest = min(lowest else row.factor, row.factor) }
+    if not applies { continue }
+    worst = match worse {
+      :lower => min(worst else row.factor, row.factor)
+      :higher => max(worst else row.factor, row.factor)
+    }
   }
 
-  :factor(lowest else return :outside)
+  :factor(worst else return :outside)
 }
 
 // Returns none if there's no telling.

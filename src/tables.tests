@@ -1,11 +1,11 @@
-fn Table.at(self, conditions: [(Text, Value)], units: Units = 1) -> Lookup {
+fn Table.at(self, conditions: [(Text, Value)], units: Units = 1, worse: Worse = :lower) -> Lookup {
   size = CatalogSize {
     name: "M",
     ratings: Map(),
     properties: Map.of_pairs([("area", :number(16))]),
   }
 
-  @look_up(Situation { conditions: Map.of_pairs(conditions), size, units })
+  @look_up(Situation { conditions: Map.of_pairs(conditions), size, units }, worse)
 }
 
 fn table_of(take columns: List<Column>, take rows: List<Row>) -> Table {
@@ -38,7 +38,7 @@ test "a label fits only if it's exactly the same" {
   values: Map<Text, Value> = Map.of_pairs([("insulation", :label(label))])
   size = CatalogSize { name: label, ratings: Map(), properties: values }
 
-  expect table.look_up(Situation { conditions: values, size, units: 1 })
+  expect table.look_up(Situation { conditions: values, size, units: 1 }, :lower)
     == if label == "PVC" { :factor(0.9) } else { :outside }
 }
 
@@ -63,6 +63,23 @@ test "a gap between rows is outside the table, and where they overlap the lower 
   expect heat.at([("heat", :number(-10))]) == :factor(1.1)
   expect heat.at([("heat", :number(40))]) == :factor(0.7)
   expect heat.at([("heat", :number(each(-11, 30.5, 51)))]) == :outside
+}
+
+test "where higher is worse, the highest factor of the rows that apply counts" {
+  var heat = table_of(
+    [:condition("heat")],
+    [
+      Row { cells: [:between(0, 40)], factor: 0.7 },
+      Row { cells: [:between(40, 50)], factor: 0.9 },
+      Row { cells: [:between(60, 70)], factor: 1.5 },
+    ],
+  )
+  if each(false, true) { heat.rows.reverse() }
+
+  expect heat.at([("heat", :number(39))], worse: :higher) == :factor(0.7)
+  expect heat.at([("heat", :number(40))], worse: :higher) == :factor(0.9)
+  expect heat.at([("heat", :number(55))], worse: :higher) == :outside
+  expect heat.at([], worse: :higher) == :undecided
 }
 
 test "a table can depend on the size and on the number of units" {
