@@ -30,6 +30,9 @@ pub type Cell = tables.Cell
 
 pub type Demand = checks.Demand
 pub type Load = checks.Load
+pub type Limit = checks.Limit
+pub type LimitTerms = checks.LimitTerms
+pub type InParallel = checks.InParallel
 pub type Check = checks.Check
 pub type Outcome = checks.Outcome
 pub type Rating = checks.Rating

@@ -10,7 +10,7 @@ pub type Units = Int where it >= 1
 
 pub data CatalogSize {
   name: Text,
-  // What one unit is rated for before any correction. More is always better.
+  // What one unit is rated for before any correction.
   ratings: Map<Text, Amount>,
   // Anything else about the size that a table depends on.
   properties: Map<Text, Value> = Map(),

@@ -1,8 +1,9 @@
 // Checks one demand against one option: a size, and a number of units of it.
 
 import big
+import ./catalog { Units }
 import ./numbers { Amount, Exact, million }
-import ./tables { Situation, Table }
+import ./tables { Situation, Table, Worse }
 
 // Whether units in parallel add up, as pumps do for flow, or not, as for pressure.
 pub type Load = on_each_unit | shared
@@ -15,21 +16,71 @@ pub data Demand {
   // With 25, the corrected rating has to be at least 1.25 times the amount.
   margin_percent: Amount = 0,
   load: Load = :on_each_unit,
+  // This is none unless the demand is an upper limit, which `Limit.as_demand` makes.
+  limit: LimitTerms? = none,
 }
 
-// How one demand fares with one option. `required` is its amount with its margin.
-pub data Check { demand: Text, required: Exact, outcome: Outcome }
+// How the figures of units in parallel combine, for a limit.
+pub type InParallel =
+  | on_each_unit
+  | divides  // As a voltage drop does.
+  | adds_up  // As power does.
+
+// An upper limit. It's written as a record of its own, so that it can't be given a load, nor a
+// plain demand a multiplier.
+pub data Limit {
+  name: Text,
+  // The name of the rating that it reads.
+  rating: Text,
+  // The most that's allowed.
+  amount: Amount,
+  // What the rating is multiplied by, such as amps times kilometers.
+  multiplier: Amount = 1,
+  // With 25, the option comes to 1.25 times its combined figure.
+  margin_percent: Amount = 0,
+  in_parallel: InParallel,
+}
+
+// The settings that only a limit has.
+pub data LimitTerms { multiplier: Amount, in_parallel: InParallel }
+
+// Returns this limit as a demand, to go among a request's others.
+pub fn Limit.as_demand(self) -> Demand {
+  claim result.name == @name and result.rating == @rating and result.amount == @amount
+  claim result.margin_percent == @margin_percent and result.load is not :shared
+  claim result.limit is some(terms)
+    and terms.multiplier == @multiplier
+    and terms.in_parallel == @in_parallel
+
+  limit = LimitTerms { multiplier: @multiplier, in_parallel: @in_parallel }
+  Demand { name: @name, rating: @rating, amount: @amount, margin_percent: @margin_percent, limit }
+}
+
+// How one demand fares with one option. It passes if its capacity covers what's required. For a
+// limit, the amount is the capacity, and what the option comes to is what's required.
+pub data Check {
+  demand: Text,
+  // This includes the margin. It's zero for a limit that disqualified the size, so `comes_to` is
+  // the safer way to read a limit's.
+  required: Exact,
+  outcome: Outcome,
+  // The most that's allowed, or none unless the demand is a limit.
+  limit: Amount? = none,
+}
 
 pub type Outcome = rated(Rating) | disqualified(Fault)
 
 pub data Rating {
   // One unit's rating in the catalog.
   nominal: Amount,
+  // This is 1 unless the demand is a limit.
+  multiplier: Amount = 1,
   // In the order of the tables.
   corrections: List<Correction>,
-  // One unit's rating after those corrections.
+  // One unit's rating after the multiplier and those corrections.
   corrected: Exact,
-  // What's set against the demand. For a shared load, that's the total of all the units.
+  // What's set against what's required. For a shared load, that's the total of all the units, and
+  // for a limit it's the amount.
   capacity: Exact,
 }
 
@@ -56,75 +107,113 @@ internal spec fn can_be_rated(rating: Str, tables: [Table], situation: Situation
   }
 }
 
-// The size's rating, times the factor of every table that corrects it.
-spec fn corrected_rating(rating: Str, tables: [Table], situation: Situation) -> Fraction {
-  last = tables.last()
-    else return Fraction { top: situation.size.ratings.get(rating)?.units else 0, bottom: million }
-
-  before = corrected_rating(rating, tables[..tables.size - 1], situation)
-  if not last.corrects.has(rating) { return before }
-  Fraction { top: before.top * last.lowest_factor(situation), bottom: before.bottom * million }
+// The factor that counts for this demand, of a table's rows that apply.
+spec fn Demand.factor_in(self, table: Table, situation: Situation) -> Int {
+  if @limit is none { table.lowest_factor(situation) } else { table.highest_factor(situation) }
 }
+
+// A rating in millionths, times a limit's multiplier.
+spec fn Demand.multiplied(self, rating: Int) -> Fraction {
+  terms = @limit else return Fraction { top: rating, bottom: million }
+  Fraction { top: rating * terms.multiplier.units, bottom: million * million }
+}
+
+// The size's rating, times any multiplier, and the factor of every table that corrects it.
+spec fn Demand.corrected(self, tables: [Table], situation: Situation) -> Fraction {
+  last = tables.last() else return @multiplied(situation.size.ratings.get(@rating)?.units else 0)
+  before = @corrected(tables[..tables.size - 1], situation)
+  if not last.corrects.has(@rating) { return before }
+  Fraction { top: before.top * @factor_in(last, situation), bottom: before.bottom * million }
+}
+
+// That figure for all the units together.
+spec fn Demand.combined(self, tables: [Table], situation: Situation) -> Fraction {
+  one = @corrected(tables, situation)
+  total = Fraction { top: one.top * situation.units, bottom: one.bottom }
+  terms = @limit else return if @load is :shared { total } else { one }
+  match terms.in_parallel {
+    :on_each_unit => one
+    :divides => Fraction { top: one.top, bottom: one.bottom * situation.units }
+    :adds_up => total
+  }
+}
+
+spec fn Demand.with_margin(self, figure: Fraction) -> Fraction {
+  Fraction {
+    top: figure.top * (100 * million + @margin_percent.units),
+    bottom: figure.bottom * 100 * million,
+  }
+}
+
+spec fn Demand.exact_amount(self) -> Fraction { Fraction { top: @amount.units, bottom: million } }
 
 spec fn Demand.capacity(self, tables: [Table], situation: Situation) -> Fraction {
-  one = corrected_rating(@rating, tables, situation)
-  if @load is :shared {
-    Fraction { top: one.top * situation.units, bottom: one.bottom }
-  } else {
-    one
-  }
+  if @limit is none { @combined(tables, situation) } else { @exact_amount() }
 }
 
-spec fn Demand.required(self) -> Fraction {
-  Fraction {
-    top: @amount.units * (100 * million + @margin_percent.units),
-    bottom: million * 100 * million,
-  }
+spec fn Demand.required(self, tables: [Table], situation: Situation) -> Fraction {
+  if @limit is none { return @with_margin(@exact_amount()) }
+  if not can_be_rated(@rating, tables, situation) { return Fraction { top: 0, bottom: 1 } }
+  @with_margin(@combined(tables, situation))
 }
 
-// What's required has an amount's six places, a margin's six, and two more for the percentage.
+// What a plain demand requires has an amount's six places, a margin's six, and two more for the
+// percentage.
 internal const required_places = 14
 
-// Whether what's required can be written exactly with that many places.
-internal spec fn Check.requires_a_decimal(self) -> Bool {
-  @required.bottom() == big.power(10, required_places)
+// A limit's capacity is just an amount.
+internal const limit_places = 6
+
+// Whether the side of a check that the caller gave can be written exactly with that many places.
+internal spec fn Check.has_a_decimal_side(self) -> Bool {
+  if @limit is none { return @required.bottom() == big.power(10, required_places) }
+  :rated(rating) = @outcome else return true
+  rating.capacity.bottom() == big.power(10, limit_places)
+}
+
+spec fn is_at_most(low: Fraction, high: Fraction) -> Bool {
+  low.top * high.bottom <= high.top * low.bottom
 }
 
 // What it means to meet a demand, in integers of unlimited size.
 internal spec fn Demand.is_met(self, tables: [Table], situation: Situation) -> Bool {
-  capacity = @capacity(tables, situation)
   can_be_rated(@rating, tables, situation)
-    and capacity.top * @required().bottom >= @required().top * capacity.bottom
+    and if @limit is none {
+      is_at_most(@with_margin(@exact_amount()), @combined(tables, situation))
+    } else {
+      is_at_most(@with_margin(@combined(tables, situation)), @exact_amount())
+    }
 }
 
-// Whether the corrections name just the tables that correct this rating, in order, with the factor
-// that each one gives.
+// Whether the corrections name just the tables that correct the demand's rating, in order, with the
+// factor that each one gives.
 spec fn lists_factors(
   corrections: [Correction],
-  rating: Str,
+  demand: Demand,
   tables: [Table],
   situation: Situation,
 ) -> Bool {
-  correcting = tables.filter(table => table.corrects.has(rating))
+  correcting = tables.filter(table => table.corrects.has(demand.rating))
   corrections.size == correcting.size and every at, table in correcting {
     corrections[at].table == table.name
-      and corrections[at].factor.units == table.lowest_factor(situation)
+      and corrections[at].factor.units == demand.factor_in(table, situation)
   }
 }
 
 // What someone gets who multiplies out the listed numbers by hand.
-spec fn product(nominal: Amount, corrections: [Correction]) -> Fraction {
-  last = corrections.last() else return Fraction { top: nominal.units, bottom: 1_000_000 }
-  before = product(nominal, corrections[..corrections.size - 1])
+spec fn product(first: Fraction, corrections: [Correction]) -> Fraction {
+  last = corrections.last() else return first
+  before = product(first, corrections[..corrections.size - 1])
   Fraction { top: before.top * last.factor.units, bottom: before.bottom * 1_000_000 }
 }
 
 spec fn Rating.is_right(self, demand: Demand, tables: [Table], situation: Situation) -> Bool {
   can_be_rated(demand.rating, tables, situation)
     and situation.size.ratings.get(demand.rating) == @nominal
-    and lists_factors(@corrections, demand.rating, tables, situation)
-    and is_exactly(@corrected, product(@nominal, @corrections))
-    and is_exactly(@corrected, corrected_rating(demand.rating, tables, situation))
+    and @multiplier.units == (demand.limit?.multiplier.units else million)
+    and lists_factors(@corrections, demand, tables, situation)
+    and is_exactly(@corrected, product(demand.multiplied(@nominal.units), @corrections))
+    and is_exactly(@corrected, demand.corrected(tables, situation))
     and is_exactly(@capacity, demand.capacity(tables, situation))
 }
 
@@ -149,20 +238,42 @@ internal spec fn Check.is_right(
   tables: [Table],
   situation: Situation,
 ) -> Bool {
-  @demand == demand.name and is_exactly(@required, demand.required()) and match @outcome {
-    :rated(rating) => rating.is_right(demand, tables, situation)
-    :disqualified(fault) => not can_be_rated(demand.rating, tables, situation)
-      and fault.is_right(demand.rating, tables, situation)
-  }
+  @demand == demand.name
+    and (if demand.limit is none { @limit is none } else { @limit == demand.amount })
+    and is_exactly(@required, demand.required(tables, situation))
+    and match @outcome {
+      :rated(rating) => rating.is_right(demand, tables, situation)
+      :disqualified(fault) => not can_be_rated(demand.rating, tables, situation)
+        and fault.is_right(demand.rating, tables, situation)
+    }
 }
 
 internal fn Demand.check(self, tables: [Table], situation: Situation) -> Check {
-  claim result.is_right(self, tables, situation) and result.requires_a_decimal()
+  claim result.is_right(self, tables, situation) and result.has_a_decimal_side()
   claim result.passes() == @is_met(tables, situation)
   claim if result.outcome is :rated(_) and result.required.top() <= 0 { result.passes() }
 
-  required = Exact.of(@amount).plus_percent(@margin_percent)
-  Check { demand: @name, required, outcome: @rate(tables, situation) }
+  outcome = @rate(tables, situation)
+  terms = @limit else {
+    required = Exact.of(@amount).plus_percent(@margin_percent)
+    return Check { demand: @name, required, outcome }
+  }
+
+  comes_to = match outcome {
+    :rated(rating) =>
+      terms.in_parallel.combine(rating.corrected, situation.units).plus_percent(@margin_percent)
+    :disqualified(_) => Exact.of_int(0)
+  }
+
+  Check { demand: @name, required: comes_to, outcome, limit: @amount }
+}
+
+fn InParallel.combine(self, one: Exact, units: Units) -> Exact {
+  match self {
+    :on_each_unit => one
+    :divides => one.divided_by(units)
+    :adds_up => one.times(Exact.of_int(units))
+  }
 }
 
 fn Demand.rate(self, tables: [Table], situation: Situation) -> Outcome {
@@ -173,14 +284,17 @@ fn Demand.rate(self, tables: [Table], situation: Situation) -> Outcome {
 
   nominal = situation.size.ratings.get(@rating) else return :disqualified(:no_rating(@rating))
   var corrections = List<Correction>(), corrected = Exact.of(nominal)
+  if @limit is some(terms) { corrected = corrected.times(Exact.of(terms.multiplier)) }
+
+  worse: Worse = if @limit is none { :lower } else { :higher }
   for at, table in tables {
     invariant can_be_rated(@rating, tables[..at], situation) and corrected.top() >= 0
-    invariant is_exactly(corrected, corrected_rating(@rating, tables[..at], situation))
-    invariant is_exactly(corrected, product(nominal, corrections))
-    invariant lists_factors(corrections, @rating, tables[..at], situation)
+    invariant is_exactly(corrected, @corrected(tables[..at], situation))
+    invariant is_exactly(corrected, product(@multiplied(nominal.units), corrections))
+    invariant lists_factors(corrections, self, tables[..at], situation)
 
     if not table.corrects.has(@rating) { continue }
-    factor = match table.look_up(situation, :lower) {
+    factor = match table.look_up(situation, worse) {
       :factor(found) => found
       :outside => return :disqualified(:outside_table(table.name, table.inputs(situation)))
       :undecided => return :disqualified(:unusable_input(table.name, table.inputs(situation)))
@@ -188,6 +302,17 @@ fn Demand.rate(self, tables: [Table], situation: Situation) -> Outcome {
 
     corrections.push(Correction { table: table.name, factor })
     corrected = corrected.times(Exact.of(factor))
+  }
+
+  if @limit is some(terms) {
+    capacity = Exact.of(@amount)
+    return :rated(Rating {
+      nominal,
+      multiplier: terms.multiplier,
+      corrections,
+      corrected,
+      capacity,
+    })
   }
 
   sharing_units = match @load {
@@ -206,6 +331,15 @@ pub fn Check.passes(self) -> Bool {
   claim terminates
 
   @outcome is :rated(rating) and rating.capacity.compare(@required) >= 0
+}
+
+// Returns what the option comes to, with its margin. Returns none unless the demand is a limit, or
+// if the size was disqualified.
+pub fn Check.comes_to(self) -> Exact? {
+  claim (result is not none) == (@limit is not none and @outcome is :rated(_))
+  claim if result is some(figure) { identical(figure, @required) }
+
+  if @limit is not none and @outcome is :rated(_) { @required } else { none }
 }
 
 // Returns the capacity minus what's required, which is negative if the check fails. Returns none if

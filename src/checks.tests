@@ -1,4 +1,4 @@
-import ./catalog { CatalogSize, Units }
+import ./catalog { CatalogSize }
 import ./numbers { Number }
 import ./tables { Row }
 

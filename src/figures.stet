@@ -65,7 +65,7 @@ pub fn Figures.of(check: Check, places: Places) -> Figures? {
 // headroom get the fewest extra places at which it doesn't.
 internal fn Figures.for_report(check: Check, places: Places) -> Figures {
   require check.outcome is :rated(_)
-  proved require check.requires_a_decimal()
+  proved require check.has_a_decimal_side()
   claim result.looks_short() == not check.passes()
   claim Figures.of(check, result.places()) is some(wider)
     and Figures.of(check, places) is some(asked)

@@ -5,7 +5,7 @@ import big { Integer }
 // Has six decimal places. A literal or a text with more is refused, and never rounded.
 pub type Number = Decimal(6)
 
-// A rating, a factor, a demand or a margin.
+// A rating, a factor, a demand, a multiplier or a margin.
 pub type Amount = Number where it >= 0
 
 // How many of a Number's smallest steps make 1.
@@ -47,6 +47,13 @@ pub fn Exact.times(self, other: Exact) -> Exact {
     numerator: @numerator.mul(other.numerator),
     denominator: @denominator.mul(other.denominator),
   }
+}
+
+internal fn Exact.divided_by(self, count: Int) -> Exact {
+  require count > 0
+  claim result.top() == @top() and result.bottom() == @bottom() * count
+
+  Exact { numerator: @numerator, denominator: @denominator.mul_int(count) }
 }
 
 pub fn Exact.minus(self, other: Exact) -> Exact {

@@ -57,7 +57,7 @@ spec fn reads_as_ceiling(text: [u8], exact: Exact, places: Places) -> Bool {
 }
 
 fn row_of(check: Check, places: Places) -> List<Text> {
-  proved require check.requires_a_decimal()
+  proved require check.has_a_decimal_side()
   claim result.size == 7 and result[0] == check.demand
 
   // What's required is never understated, even where the size was disqualified.
@@ -104,7 +104,7 @@ fn row_of(check: Check, places: Places) -> List<Text> {
 }
 
 fn reason(check: Check, places: Places) -> Text {
-  proved require check.requires_a_decimal()
+  proved require check.has_a_decimal_side()
   claim if check.outcome is :rated(_) {
     shown = Figures.for_report(check, places)
     result.starts_with("has {shown.capacity} and needs {shown.required}")

@@ -16,7 +16,7 @@ pub type Trial {
   governing_at: Size,
 }
   claim @governing_at < @checks.size
-  claim every check in @checks { check.requires_a_decimal() }
+  claim every check in @checks { check.has_a_decimal_side() }
   // Unless the size was disqualified, no demand has less headroom than the governing one.
   claim every check in @checks {
     if @checks[@governing_at].outcome is :rated(_) and check.headroom_percent() is some(other) {

@@ -1,0 +1,159 @@
+// Demands that are upper limits.
+
+import sizing {
+  Amount, CatalogSize, Check, Demand, Exact, InParallel, Limit, Number, Request, Row, Table, Trial,
+}
+
+fn size_of(name: Str, ratings: [(Text, Amount)]) -> CatalogSize {
+  CatalogSize { name, ratings: Map.of_pairs(ratings) }
+}
+
+fn cables(most_drop: Amount = 20, heat: Number = 70) -> Request {
+  rows = [Row { cells: [:at_most(90)], factor: 1.2 }]
+  drop = Limit {
+    name: "drop",
+    rating: "mv",
+    amount: most_drop,
+    multiplier: 21.6,
+    in_parallel: :divides,
+  }
+
+  Request {
+    catalog: [
+      size_of("C50", [("amps", 192), ("mv", 1)]),
+      size_of("C70", [("amps", 246), ("mv", 0.69)]),
+      size_of("C95", [("amps", 298), ("mv", 0.52)]),
+    ],
+    tables: [Table { name: "hot", corrects: ["mv"], columns: [:condition("t")], rows }],
+    conditions: Map.of_pairs([("t", :number(heat))]),
+    demands: [
+      Demand { name: "load", rating: "amps", amount: 120, margin_percent: 25, load: :shared },
+      drop.as_demand(),
+    ],
+  }
+}
+
+fn servers(in_parallel: InParallel) -> Request {
+  power = Limit { name: "power", rating: "w", amount: 1000, margin_percent: 25, in_parallel }
+  Request {
+    catalog: [size_of("S", [("cpu", 8), ("w", 300)]), size_of("L", [("cpu", 16), ("w", 400)])],
+    demands: [Demand { name: "work", rating: "cpu", amount: 20, load: :shared }, power.as_demand()],
+    unit_counts: [1, 2, 3],
+    prefer: :smallest_size,
+  }
+}
+
+// Two rows apply, and one rating is both demanded and limited.
+fn pump(most_head: Amount) -> Request {
+  rows = [
+    Row { cells: [:between(40, 50)], factor: 0.9 },
+    Row { cells: [:between(50, 60)], factor: 1.1 },
+  ]
+  pipe = Limit { name: "pipe", rating: "head", amount: most_head, in_parallel: :on_each_unit }
+  Request {
+    catalog: [size_of("P", [("head", 40)])],
+    tables: [Table { name: "speed", corrects: ["head"], columns: [:condition("hz")], rows }],
+    conditions: Map.of_pairs([("hz", :number(50))]),
+    demands: [Demand { name: "lift", rating: "head", amount: 30 }, pipe.as_demand()],
+  }
+}
+
+// The option comes to 10 / 3, which no decimal equals.
+fn thirds(amount: Amount) -> Request {
+  Request {
+    catalog: [size_of("A", [("r", 10)])],
+    demands: [Limit { name: "cap", rating: "r", amount, in_parallel: :divides }.as_demand()],
+    unit_counts: [3],
+  }
+}
+
+fn nothing_allowed(multiplier: Amount) -> Request {
+  cap = Limit { name: "cap", rating: "r", amount: 0, multiplier, in_parallel: :on_each_unit }
+  Request {
+    catalog: [size_of("A", []), size_of("B", [("r", 0.000001)]), size_of("C", [("r", 0)])],
+    demands: [cap.as_demand()],
+  }
+}
+
+fn summary(trial: Trial) -> Text { "{trial.units} {trial.size} ({trial.governing().demand})" }
+
+// Lists the rejected options and then the chosen one, each with its governing demand.
+fn story(request: Request) -> Text {
+  selection = sizing.select(request)
+  "{selection.rejected.map(summary).join(", ")} => {selection.chosen.map(summary) else "nothing"}"
+}
+
+fn chosen_for(request: Request) -> Trial {
+  sizing.select(request).chosen else panic("an option is adequate")
+}
+
+fn equals(exact: Exact?, number: Number) -> Bool { exact?.compare(Exact.of(number)) == 0 }
+
+test "a limit rules out a size that meets the other demands, wherever it's listed" {
+  var request = cables()
+  if each(false, true) { request.demands.reverse() }
+  expect story(request) == "1 C50 (drop) => 1 C70 (drop)"
+}
+
+test "a program can tell a limit's check from another, and read its exact figures" {
+  [load, drop] = chosen_for(cables()).checks else panic("there are two demands")
+  expect load.limit is none and load.comes_to() is none
+  expect drop.limit == 20 and equals(drop.comes_to(), 17.8848) and equals(drop.spare(), 2.1152)
+
+  :rated(rating) = drop.outcome else panic("it's rated")
+  expect rating.nominal == 0.69 and rating.multiplier == 21.6 and equals(rating.corrected, 17.8848)
+  expect equals(rating.capacity, 20) and equals(drop.required, 17.8848)
+}
+
+test "a figure can divide among the units" {
+  expect story(Request { ..cables(10), unit_counts: [1, 2] })
+    == "1 C50 (drop), 1 C70 (drop), 1 C95 (drop), 2 C50 (drop) => 2 C70 (drop)"
+}
+
+test "a figure can add up, or be on each unit" {
+  expect story(servers(:adds_up))
+    == "1 S (work), 2 S (work), 3 S (power), 1 L (work) => 2 L (power)"
+  expect equals(chosen_for(servers(:adds_up)).checks[1].comes_to(), 1000)
+
+  expect story(servers(:on_each_unit)) == "1 S (work), 2 S (work) => 3 S (work)"
+  expect equals(chosen_for(servers(:on_each_unit)).checks[1].comes_to(), 375)
+}
+
+test "a demand and a limit on one rating each take their own worse factor" {
+  expect story(pump(45)) == " => 1 P (pipe)" and story(pump(43)) == "1 P (pipe) => nothing"
+
+  [lift, pipe] = chosen_for(pump(45)).checks else panic("there are two demands")
+  expect equals(lift.headroom_percent(), 20) and equals(pipe.comes_to(), 44)
+}
+
+test "a quotient is compared exactly" {
+  expect story(thirds(3.333334)) == " => 3 A (cap)"
+  expect story(thirds(3.333333)) == "3 A (cap) => nothing"
+}
+
+test "only zero meets a limit of zero, and a missing rating never does" {
+  expect story(nothing_allowed(1)) == "1 A (cap), 1 B (cap) => 1 C (cap)"
+  expect story(nothing_allowed(0)) == "1 A (cap) => 1 B (cap)"
+}
+
+test "an option that comes to zero has no headroom, so another demand governs" {
+  var request = nothing_allowed(0)
+  request.demands.push(Demand { name: "need", rating: "r", amount: 0.000001 })
+  expect story(request) == "1 A (cap) => 1 B (need)"
+  expect chosen_for(request).checks[0].headroom_percent() is none
+}
+
+test "conditions outside a table disqualify a size, which then comes to no figure" {
+  expect story(cables(heat: 95)) == "1 C50 (drop), 1 C70 (drop), 1 C95 (drop) => nothing"
+
+  selection = sizing.select(cables(heat: 95))
+  drop = selection.rejected[0].governing()
+  expect drop.outcome == :disqualified(:outside_table("hot", "t = 95"))
+  expect drop.limit == 20 and drop.comes_to() is none and drop.spare() is none
+}
+
+test "a limit can't share a name with another demand" {
+  var request = cables()
+  request.demands[1].name = "load"
+  expect sizing.select(request) fails :repeated_demand("load")
+}
