@@ -39,6 +39,8 @@ pub type BadRequest =
   | negative_count(table: Text, condition: Text)
   // If the label is a size that's misspelled, an `:anything` in its column would apply instead.
   | unknown_size(table: Text, row: Int, label: Text)
+  // A limit goes by its `in_parallel`, so the load would be ignored.
+  | shared_limit(Text)
 
 BadRequest is Shown {
   fn text(self) -> Text {
@@ -56,6 +58,7 @@ BadRequest is Shown {
         "table \"{table}\" adds \"{condition}\" to the units, but it's below zero"
       :unknown_size(table, row, label) =>
         "row {row} of table \"{table}\" names \"{label}\", which isn't in the catalog"
+      :shared_limit(name) => "limit \"{name}\" has a shared load, which only other demands can have"
     }
 
     as_one_line(message)
@@ -69,9 +72,10 @@ internal spec fn Request.is_valid(self) -> Bool {
     and are_distinct(@demands.map(demand => demand.name))
     and are_distinct(@tables.map(table => table.name))
     and (every table in @tables { is_valid_table(table, @catalog) })
-    and every table in @tables {
+    and (every table in @tables {
       has_valid_counts(table, @conditions) and has_valid_sizes(table, @size_names())
-    }
+    })
+    and every demand in @demands { demand.limit is none or demand.load is :on_each_unit }
 }
 
 fn Request.size_names(self) -> Set<Text> {
@@ -153,6 +157,9 @@ internal spec fn Request.has_mistake(self, mistake: BadRequest) -> Bool {
       and any table in @tables {
         table.name == name and names_beside_catch_all(table, row, label)
       }
+    :shared_limit(name) => any demand in @demands {
+      demand.name == name and demand.limit is not none and demand.load is :shared
+    }
   }
 }
 
@@ -189,6 +196,10 @@ internal fn Request.validate(self) fails BadRequest {
   for table in @tables {
     validate_counts(table, @conditions)
     validate_sizes(table, sizes)
+  }
+
+  for demand in @demands {
+    if demand.limit is not none and demand.load is :shared { fail :shared_limit(demand.name) }
   }
 }
 

@@ -152,8 +152,21 @@ test "conditions outside a table disqualify a size, which then comes to no figur
   expect drop.limit == 20 and drop.comes_to() is none and drop.spare() is none
 }
 
+fn refusal(request: Request) -> Text {
+  _ = sizing.select(request) catch mistake { return "{mistake}" }
+  panic("the request has a mistake")
+}
+
 test "a limit can't share a name with another demand" {
   var request = cables()
   request.demands[1].name = "load"
   expect sizing.select(request) fails :repeated_demand("load")
+  expect refusal(request) == `two demands are named "load"`
+}
+
+test "a limit that's given a shared load afterward is refused" {
+  var request = cables()
+  request.demands[1].load = :shared
+  expect sizing.select(request) fails :shared_limit("drop")
+  expect refusal(request) == `limit "drop" has a shared load, which only other demands can have`
 }
