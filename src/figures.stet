@@ -4,11 +4,14 @@ import big
 import ./checks { Check, required_places }
 import ./numbers { Exact, Places, Rounded }
 
-// What's required is rounded up, and everything else down. So a check that only just passes can
-// show a capacity one step short, but one that fails never looks as if it passed.
+// What's required is rounded up, as is a limit's corrected figure, and everything else down. So a
+// check that only just passes can show a capacity one step short, but one that fails never looks as
+// if it passed.
 pub data Figures {
   corrected: Rounded,
+  // For a limit, this is its amount.
   capacity: Rounded,
+  // For a limit, this is what the option comes to.
   required: Rounded,
   spare: Rounded,
   // This is none if nothing is required.
@@ -19,8 +22,14 @@ pub data Figures {
 pub fn Figures.of(check: Check, places: Places) -> Figures? {
   claim (result is not none) == (check.outcome is :rated(_))
   claim if result is some(shown) and check.outcome is :rated(rating) {
-    shown.corrected.is_floor_of(rating.corrected)
-      and shown.capacity.is_floor_of(rating.capacity)
+    match check.limit {
+      none => shown.corrected.is_floor_of(rating.corrected)
+      some(_) => shown.corrected.is_ceiling_of(rating.corrected)
+    }
+  }
+
+  claim if result is some(shown) and check.outcome is :rated(rating) {
+    shown.capacity.is_floor_of(rating.capacity)
       and shown.required.is_ceiling_of(check.required)
       and check.spare() is some(spare)
       and shown.spare.is_floor_of(spare)
@@ -50,7 +59,11 @@ pub fn Figures.of(check: Check, places: Places) -> Figures? {
 
   :rated(rating) = check.outcome else return none
   figures = Figures {
-    corrected: rating.corrected.round_down(places),
+    corrected: if check.limit is none {
+      rating.corrected.round_down(places)
+    } else {
+      rating.corrected.round_up(places)
+    },
     capacity: rating.capacity.round_down(places),
     required: check.required.round_up(places),
     spare: (try check.spare()).round_down(places),

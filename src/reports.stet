@@ -64,8 +64,15 @@ fn row_of(check: Check, places: Places) -> List<Text> {
   claim if check.outcome is :disqualified(_) { reads_as_ceiling(result[4], check.required, places) }
   claim if check.outcome is :rated(rating) {
     written = Figures.for_report(check, places).places()
-    reads_as_floor(result[2], rating.corrected, written)
-      and reads_as_floor(result[3], rating.capacity, written)
+    match check.limit {
+      none => reads_as_floor(result[2], rating.corrected, written)
+      some(_) => reads_as_ceiling(result[2], rating.corrected, written)
+    }
+  }
+
+  claim if check.outcome is :rated(rating) {
+    written = Figures.for_report(check, places).places()
+    reads_as_floor(result[3], rating.capacity, written)
       and reads_as_ceiling(result[4], check.required, written)
       and check.spare() is some(spare)
       and reads_as_floor(result[5], spare, written)

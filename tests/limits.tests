@@ -1,7 +1,8 @@
 // Demands that are upper limits.
 
 import sizing {
-  Amount, CatalogSize, Check, Demand, Exact, InParallel, Limit, Number, Request, Row, Table, Trial,
+  Amount, CatalogSize, Check, Demand, Exact, Figures, InParallel, Limit, Number, Request, Row,
+  Table, Trial,
 }
 
 fn size_of(name: Str, ratings: [(Text, Amount)]) -> CatalogSize {
@@ -103,6 +104,13 @@ test "a program can tell a limit's check from another, and read its exact figure
   :rated(rating) = drop.outcome else panic("it's rated")
   expect rating.nominal == 0.69 and rating.multiplier == 21.6 and equals(rating.corrected, 17.8848)
   expect equals(rating.capacity, 20) and equals(drop.required, 17.8848)
+}
+
+test "a limit's rounded figures never favor the option" {
+  shown = Figures.of(chosen_for(cables(20.009)).checks[1], 2) else panic("it's rated")
+  expect "{shown.corrected} {shown.required}" == "17.89 17.89"
+  expect "{shown.capacity} {shown.spare}" == "20.00 2.12"
+  expect shown.headroom_percent.map(percent => "{percent}") == "11.87"
 }
 
 test "a figure can divide among the units" {
