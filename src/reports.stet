@@ -60,8 +60,15 @@ fn row_of(check: Check, places: Places) -> List<Text> {
   proved require check.has_a_decimal_side()
   claim result.size == 7 and result[0] == check.demand
 
-  // What's required is never understated, even where the size was disqualified.
-  claim if check.outcome is :disqualified(_) { reads_as_ceiling(result[4], check.required, places) }
+  // What's required is never understated, nor a limit overstated, even where the size was
+  // disqualified. It then comes to no figure.
+  claim if check.outcome is :disqualified(_) {
+    match check.limit {
+      none => reads_as_ceiling(result[4], check.required, places)
+      some(most) => reads_as_floor(result[3], Exact.of(most), places) and result[4] == "-"
+    }
+  }
+
   claim if check.outcome is :rated(rating) {
     written = Figures.for_report(check, places).places()
     match check.limit {
@@ -92,14 +99,23 @@ fn row_of(check: Check, places: Places) -> List<Text> {
   }
 
   match check.outcome {
-    :disqualified(fault) => {
-      [check.demand, fault_text(fault), "-", "-", "{check.required.round_up(places)}", "-", "-"]
+    :disqualified(_) => match check.limit {
+      none => [check.demand, basis(check), "-", "-", "{check.required.round_up(places)}", "-", "-"]
+      some(most) => [
+        check.demand,
+        basis(check),
+        "-",
+        "{Exact.of(most).round_down(places)}",
+        "-",
+        "-",
+        "-",
+      ]
     }
-    :rated(rating) => {
+    :rated(_) => {
       shown = Figures.for_report(check, places)
       [
         check.demand,
-        working(rating),
+        basis(check),
         "{shown.corrected}",
         "{shown.capacity}",
         "{shown.required}",
@@ -114,19 +130,36 @@ fn reason(check: Check, places: Places) -> Text {
   proved require check.has_a_decimal_side()
   claim if check.outcome is :rated(_) {
     shown = Figures.for_report(check, places)
-    result.starts_with("has {shown.capacity} and needs {shown.required}")
+    match check.limit {
+      none => result.starts_with("has {shown.capacity} and needs {shown.required}")
+      some(_) => result.starts_with("comes to {shown.required} and is limited to {shown.capacity}")
+    }
   }
 
   if check.outcome is :disqualified(fault) { return fault_text(fault) }
   shown = Figures.for_report(check, places)
   headroom = shown.headroom_percent.map(percent => " ({percent}% headroom)") else ""
-  "has {shown.capacity} and needs {shown.required}{headroom}"
+  match check.limit {
+    none => "has {shown.capacity} and needs {shown.required}{headroom}"
+    some(_) => "comes to {shown.required} and is limited to {shown.capacity}{headroom}"
+  }
+}
+
+// Shows where a row's figures come from, or why it has none.
+fn basis(check: Check) -> Text {
+  text = match check.outcome {
+    :rated(rating) => working(rating)
+    :disqualified(fault) => fault_text(fault)
+  }
+
+  if check.limit is none { text } else { "limit: {text}" }
 }
 
 // Shows the catalog's rating and each factor with all their digits, so that they can be looked up.
 fn working(rating: Rating) -> Text {
+  multiplier = if rating.multiplier == 1 { "" } else { " × {digits(rating.multiplier)}" }
   factors = rating.corrections.map(applied => " × {digits(applied.factor)} ({applied.table})")
-  digits(rating.nominal) + factors.join("")
+  digits(rating.nominal) + multiplier + factors.join("")
 }
 
 fn digits(amount: Amount) -> Text { amount.text().without_trailing_zeros() }

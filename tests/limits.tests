@@ -178,3 +178,142 @@ test "a limit that's given a shared load afterward is refused" {
   expect sizing.select(request) fails :shared_limit("drop")
   expect refusal(request) == `limit "drop" has a shared load, which only other demands can have`
 }
+
+fn report_on(request: Request) -> Text { sizing.report(sizing.select(request)) }
+
+test "a report words a limit as one, and shows its multiplier" {
+  expect report_on(cables()) == """
+    Chosen: C70
+    Governing demand: drop, comes to 17.89 and is limited to 20.00 (11.82% headroom)
+
+    Demand  Rating and corrections          Corrected  Capacity  Required  Spare  Headroom
+    load    246                                246.00    246.00    150.00  96.00    64.00%
+    drop    limit: 0.69 × 21.6 × 1.2 (hot)      17.89     20.00     17.89   2.11    11.82%
+
+    Ruled out  By    Because
+    C50        drop  comes to 25.92 and is limited to 20.00 (-22.84% headroom)
+
+    """
+}
+
+test "a report shows one unit's figure, and what it comes to when divided" {
+  expect report_on(Request { ..cables(10), unit_counts: [1, 2] }) == """
+    Chosen: 2 × C70
+    Governing demand: drop, comes to 8.95 and is limited to 10.00 (11.82% headroom)
+
+    Demand  Rating and corrections          Corrected  Capacity  Required   Spare  Headroom
+    load    246                                246.00    492.00    150.00  342.00   228.00%
+    drop    limit: 0.69 × 21.6 × 1.2 (hot)      17.89     10.00      8.95    1.05    11.82%
+
+    Ruled out  By    Because
+    C50        drop  comes to 25.92 and is limited to 10.00 (-61.42% headroom)
+    C70        drop  comes to 17.89 and is limited to 10.00 (-44.09% headroom)
+    C95        drop  comes to 13.48 and is limited to 10.00 (-25.81% headroom)
+    2 × C50    drop  comes to 12.96 and is limited to 10.00 (-22.84% headroom)
+
+    """
+}
+
+test "a report shows a total with its margin, and no multiplier of 1" {
+  expect report_on(servers(:adds_up)) == """
+    Chosen: 2 × L
+    Governing demand: power, comes to 1000.00 and is limited to 1000.00 (0.00% headroom)
+
+    Demand  Rating and corrections  Corrected  Capacity  Required  Spare  Headroom
+    work    16                          16.00     32.00     20.00  12.00    60.00%
+    power   limit: 400                 400.00   1000.00   1000.00   0.00     0.00%
+
+    Ruled out  By     Because
+    S          work   has 8.00 and needs 20.00 (-60.00% headroom)
+    2 × S      work   has 16.00 and needs 20.00 (-20.00% headroom)
+    3 × S      power  comes to 1125.00 and is limited to 1000.00 (-11.12% headroom)
+    L          work   has 16.00 and needs 20.00 (-20.00% headroom)
+
+    """
+
+  expect sizing.trial_report(chosen_for(servers(:on_each_unit))) == """
+    3 × S
+    Governing demand: work, has 24.00 and needs 20.00 (20.00% headroom)
+
+    Demand  Rating and corrections  Corrected  Capacity  Required   Spare  Headroom
+    work    8                            8.00     24.00     20.00    4.00    20.00%
+    power   limit: 300                 300.00   1000.00    375.00  625.00   166.66%
+
+    """
+}
+
+test "a report shows the factor that each kind of demand took" {
+  expect report_on(pump(45)) == """
+    Chosen: P
+    Governing demand: pipe, comes to 44.00 and is limited to 45.00 (2.27% headroom)
+
+    Demand  Rating and corrections   Corrected  Capacity  Required  Spare  Headroom
+    lift    40 × 0.9 (speed)             36.00     36.00     30.00   6.00    20.00%
+    pipe    limit: 40 × 1.1 (speed)      44.00     45.00     44.00   1.00     2.27%
+
+    """
+
+  expect report_on(pump(43)) == """
+    No option is adequate.
+
+    Ruled out  By    Because
+    P          pipe  comes to 44.00 and is limited to 43.00 (-2.28% headroom)
+
+    """
+}
+
+test "a limit that's met gets the fewest places at which it doesn't read as exceeded" {
+  expect report_on(thirds(3.334)) == """
+    Chosen: 3 × A
+    Governing demand: cap, comes to 3.334 and is limited to 3.334 (0.02% headroom)
+
+    Demand  Rating and corrections  Corrected  Capacity  Required  Spare  Headroom
+    cap     limit: 10                  10.000     3.334     3.334  0.000     0.02%
+
+    """
+
+  expect report_on(thirds(3.333334))
+    .contains("cap, comes to 3.333334 and is limited to 3.333334 (0.00% headroom)\n")
+  expect report_on(thirds(3.333333))
+    .ends_with("cap  comes to 3.34 and is limited to 3.33 (-0.01% headroom)\n")
+}
+
+test "a report shows the least excess over zero, and no headroom for coming to zero" {
+  expect report_on(nothing_allowed(1)) == """
+    Chosen: C
+    Governing demand: cap, comes to 0.00 and is limited to 0.00
+
+    Demand  Rating and corrections  Corrected  Capacity  Required  Spare  Headroom
+    cap     limit: 0                     0.00      0.00      0.00   0.00         -
+
+    Ruled out  By   Because
+    A          cap  has no "r" rating
+    B          cap  comes to 0.01 and is limited to 0.00 (-100.00% headroom)
+
+    """
+
+  expect report_on(nothing_allowed(0)).contains("cap     limit: 0.000001 × 0  ")
+}
+
+test "a disqualified size's row has only the limit's amount, rounded down" {
+  selection = sizing.select(cables(each<Amount>(20, 20.009), heat: 95))
+  expect sizing.report(selection) == """
+    No option is adequate.
+
+    Ruled out  By    Because
+    C50        drop  outside table "hot" (t = 95)
+    C70        drop  outside table "hot" (t = 95)
+    C95        drop  outside table "hot" (t = 95)
+
+    """
+
+  expect sizing.trial_report(selection.rejected[0]) == """
+    C50
+    Governing demand: drop, outside table "hot" (t = 95)
+
+    Demand  Rating and corrections               Corrected  Capacity  Required  Spare  Headroom
+    load    192                                     192.00    192.00    150.00  42.00    28.00%
+    drop    limit: outside table "hot" (t = 95)          -     20.00         -      -         -
+
+    """
+}
