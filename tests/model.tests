@@ -5,8 +5,8 @@ import big { Integer }
 import random { Rng }
 import unicode
 import sizing {
-  Amount, BadRequest, CatalogSize, Cell, Check, Column, Demand, Fault, Figures, Number, Places,
-  Request, Row, Table, Trial, Units, Value,
+  Amount, BadRequest, CatalogSize, Cell, Check, Column, Demand, Fault, Figures, Limit, Number,
+  Places, Request, Row, Table, Trial, Units, Value,
 }
 import ./awkward
 
@@ -106,12 +106,16 @@ fn Fraction.shown(self, places: Places, up: Bool = false) -> Text {
   if steps.negative { "-{text}" } else { text }
 }
 
+// `has` is the corrected figure, combined over the units.
 data Working { nominal: Amount, factors: List<(Text, Amount)>, corrected: Fraction, has: Fraction }
+
+fn multiplier_of(demand: Demand) -> Amount { demand.limit?.multiplier else 1 }
 
 // Fails with the reason if the size is disqualified.
 fn working(demand: Demand, request: Request, size: CatalogSize, units: Int) -> Working {
   nominal = size.ratings.get(demand.rating) else fail Fault.no_rating(demand.rating)
-  var factors = List<(Text, Amount)>(), corrected = fraction_of(nominal)
+  var factors = List<(Text, Amount)>()
+  var corrected = fraction_of(nominal).times(fraction_of(multiplier_of(demand)))
   for table in request.tables.filter(table => table.corrects.has(demand.rating)) {
     inputs = inputs_of(table, request, size, units)
     var found = List<Amount>()
@@ -125,19 +129,26 @@ fn working(demand: Demand, request: Request, size: CatalogSize, units: Int) -> W
       found.push(row.factor)
     }
 
-    factor = found.min() else fail Fault.outside_table(table.name, inputs)
+    worst = if demand.limit is none { found.min() } else { found.max() }
+    factor = worst else fail Fault.outside_table(table.name, inputs)
     factors.push((table.name, factor))
     corrected = corrected.times(fraction_of(factor))
   }
 
-  has = if demand.load is :shared { corrected.times(fraction(units)) } else { corrected }
-  Working { nominal, factors, corrected, has }
+  scale = match (demand.limit?.in_parallel, demand.load) {
+    (some(:divides), _) => fraction(1, units)
+    (some(:adds_up), _) | (none, :shared) => fraction(units)
+    else => fraction(1)
+  }
+
+  Working { nominal, factors, corrected, has: corrected.times(scale) }
 }
 
 // All that a caller can learn about one check. `figures` is in the order of a report's columns.
 // `widened` is what a report shows in their place, if they'd make a demand that's met look short.
 data Finding {
   demand: Text,
+  is_limit: Bool = false,
   passes: Bool,
   basis: Basis,
   figures: List<Text>,
@@ -161,7 +172,9 @@ fn reads_short(figures: [Text]) -> Bool {
   (figures[1].size, figures[1]) < (figures[2].size, figures[2])
 }
 
-type Basis = rated(nominal: Amount, factors: List<(Text, Amount)>) | disqualified(Fault)
+type Basis =
+  | rated(nominal: Amount, multiplier: Amount, factors: List<(Text, Amount)>)
+  | disqualified(Fault)
 
 // Also returns what the option has as a multiple of what it needs, if it needs anything. That's -1
 // if it's disqualified, which is less than any shortfall.
@@ -187,7 +200,7 @@ fn finding_on(
   var finding = Finding {
     demand: demand.name,
     passes: not found.has.is_below(needs),
-    basis: :rated(found.nominal, found.factors),
+    basis: :rated(found.nominal, 1, found.factors),
     figures: amounts_shown(found, needs, places) + percent,
   }
 
@@ -195,6 +208,54 @@ fn finding_on(
   while finding.passes and reads_short(finding.reported()) {
     more += 1
     finding.widened = amounts_shown(found, needs, more) + percent
+  }
+
+  (finding, multiple)
+}
+
+// Lists the corrected figure, the amount, what the option comes to and what's spare.
+fn limit_shown(found: Working, comes_to: Fraction, most: Fraction, places: Places) -> List<Text> {
+  [
+    found.corrected.shown(places, up: true),
+    most.shown(places),
+    comes_to.shown(places, up: true),
+    most.plus(comes_to.negated()).shown(places),
+  ]
+}
+
+// The same for a limit. The multiple is how many times over the option would fit within it.
+fn finding_on_limit(
+  limit: Demand,
+  request: Request,
+  size: CatalogSize,
+  units: Int,
+  places: Places,
+) -> (Finding, Fraction?) {
+  most = fraction_of(limit.amount)
+  found = working(limit, request, size, units) catch fault {
+    basis: Basis = :disqualified(fault)
+    figures: List<Text> = ["-", most.shown(places), "-", "-", "-"]
+    finding = Finding { demand: limit.name, is_limit: true, passes: false, basis, figures }
+    return (finding, fraction(-1))
+  }
+
+  margin = found.has.times(fraction_of(limit.margin_percent)).times(fraction(1, 100))
+  comes_to = found.has.plus(margin)
+  multiple: Fraction? = if comes_to.top.is_zero() { none } else { most.times(comes_to.inverse()) }
+  headroom = multiple.map(times => times.plus(fraction(-1)).times(fraction(100)))
+  percent: List<Text> = [headroom.map(exact => "{exact.shown(places)}%") else "-"]
+  var finding = Finding {
+    demand: limit.name,
+    is_limit: true,
+    passes: not most.is_below(comes_to),
+    basis: :rated(found.nominal, multiplier_of(limit), found.factors),
+    figures: limit_shown(found, comes_to, most, places) + percent,
+  }
+
+  var more = places
+  while finding.passes and reads_short(finding.reported()) {
+    more += 1
+    finding.widened = limit_shown(found, comes_to, most, more) + percent
   }
 
   (finding, multiple)
@@ -213,7 +274,12 @@ fn verdict_on(request: Request, position: Size, units: Int, places: Places) -> V
   size = request.catalog[position]
   var findings = List<Finding>(), governing_at = 0, least: Fraction? = none
   for at, demand in request.demands {
-    (finding, multiple) = finding_on(demand, request, size, units, places)
+    (finding, multiple) = if demand.limit is none {
+      finding_on(demand, request, size, units, places)
+    } else {
+      finding_on_limit(demand, request, size, units, places)
+    }
+
     findings.push(finding)
     if multiple is some(times) and (least.map(so_far => times.is_below(so_far)) else true) {
       least = times
@@ -243,8 +309,11 @@ fn modeled(request: Request, places: Places) -> List<Verdict> {
 
 fn finding_of(check: Check, places: Places) -> Finding {
   basis: Basis = match check.outcome {
-    :rated(rating) =>
-      :rated(rating.nominal, rating.corrections.map(applied => (applied.table, applied.factor)))
+    :rated(rating) => :rated(
+      rating.nominal,
+      rating.multiplier,
+      rating.corrections.map(applied => (applied.table, applied.factor)),
+    )
     :disqualified(fault) => :disqualified(fault)
   }
 
@@ -256,10 +325,14 @@ fn finding_of(check: Check, places: Places) -> Finding {
       "{shown.spare}",
       shown.headroom_percent.map(percent => "{percent}%") else "-",
     ]
-    none => ["-", "-", "{check.required.round_up(places)}", "-", "-"]
+    none => match check.limit {
+      none => ["-", "-", "{check.required.round_up(places)}", "-", "-"]
+      some(most) => ["-", fraction_of(most).shown(places), "-", "-", "-"]
+    }
   }
 
-  Finding { demand: check.demand, passes: check.passes(), basis, figures }
+  is_limit = check.limit is not none
+  Finding { demand: check.demand, is_limit, passes: check.passes(), basis, figures }
 }
 
 fn verdict_of(trial: Trial, places: Places) -> Verdict {
@@ -290,8 +363,9 @@ fn option_text(verdict: Verdict) -> Text {
 
 fn basis_text(basis: Basis) -> Text {
   match basis {
-    :rated(nominal, factors) => {
+    :rated(nominal, multiplier, factors) => {
       var text = plain(nominal)
+      if multiplier != 1 { text.add(" × {plain(multiplier)}") }
       for (table, factor) in factors { text.add(" × {plain(factor)} ({table})") }
       text
     }
@@ -305,8 +379,13 @@ fn basis_text(basis: Basis) -> Text {
 fn reason_text(finding: Finding) -> Text {
   if finding.basis is :disqualified(_) { return basis_text(finding.basis) }
   [_, has, needs, _, headroom] = finding.reported() else panic("there are five figures")
-  if headroom == "-" { return "has {has} and needs {needs}" }
-  "has {has} and needs {needs} ({headroom} headroom)"
+  comparison = if finding.is_limit {
+    "comes to {needs} and is limited to {has}"
+  } else {
+    "has {has} and needs {needs}"
+  }
+
+  if headroom == "-" { comparison } else { "{comparison} ({headroom} headroom)" }
 }
 
 fn trial_text(verdict: Verdict) -> Text {
@@ -314,7 +393,8 @@ fn trial_text(verdict: Verdict) -> Text {
     ["Demand", "Rating and corrections", "Corrected", "Capacity", "Required", "Spare", "Headroom"],
   ]
   for finding in verdict.findings {
-    names: List<Text> = [finding.demand, basis_text(finding.basis)]
+    kind = if finding.is_limit { "limit: " } else { "" }
+    names: List<Text> = [finding.demand, "{kind}{basis_text(finding.basis)}"]
     rows.push(names + finding.reported())
   }
 
@@ -521,7 +601,7 @@ test "the package agrees with the model on awkward requests" {
         :disqualified(:no_rating(_)) => seen.increment("no rating")
         :disqualified(:outside_table(_, _)) => seen.increment("outside a table")
         :disqualified(:unusable_input(_, _)) => seen.increment("unusable input")
-        :rated(_, factors) => {
+        :rated(_, _, factors) => {
           if factors.size > 2 { seen.increment("many factors") }
           spare = verdict.governing.figures[3]
           if spare.starts_with("0.000000") { seen.increment("only just passes") }
@@ -537,6 +617,92 @@ test "the package agrees with the model on awkward requests" {
 
 // `stet test --for 5m` goes on to new requests here.
 test "the package agrees with the model on any seed" (seed: u64) { _ = compare_awkward(seed) }
+
+// Turns most of a request's demands into limits.
+fn make_limits(edit request: Request, edit rng: Rng, multipliers: [Amount]) {
+  for edit demand in request.demands {
+    if rng.chance(0.4) { continue }
+    demand = Limit {
+      name: demand.name,
+      rating: demand.rating,
+      amount: demand.amount,
+      multiplier: pick(edit rng, multipliers),
+      margin_percent: demand.margin_percent,
+      in_parallel: pick(edit rng, sizing.InParallel.all),
+    }.as_demand()
+  }
+}
+
+test "the package agrees with the model on limits in small whole numbers" {
+  var seen = Map<Text, Int>()
+  for seed in 0..5000 {
+    var rng = random.new(u64(seed) + 5000)
+    var request = without_mistakes(u64(seed), random_request(u64(seed)))
+    make_limits(edit request, edit rng, [0, 0.5, 0.5, 1, 1, 1, 2])
+    for at, verdict in compare(u64(seed), request, Places(seed % 4)) {
+      if not verdict.is_adequate { continue }
+      is_mixed = verdict.findings.any(finding => finding.is_limit != verdict.governing.is_limit)
+      if is_mixed {
+        seen.increment("both kinds, and a limit governs: {verdict.governing.is_limit}")
+      }
+
+      if not verdict.governing.is_limit { continue }
+      if at > 0 { seen.increment("chosen later") }
+      headroom = verdict.governing.figures[4]
+      if headroom == "-" { seen.increment("comes to zero") }
+      if headroom.without_trailing_zeros() == "0%" { seen.increment("exact fit") }
+    }
+  }
+
+  expect seen.size == 5 and seen.all((_, count) => count > 50)
+}
+
+// Moves some limits to the least that one option stays within, or a millionth below it.
+fn tighten_limits(edit request: Request, edit rng: Rng) {
+  size = pick(edit rng, request.catalog)
+  units = pick(edit rng, request.unit_counts)
+  for at in 0..request.demands.size {
+    limit = request.demands[at]
+    if limit.limit is none or rng.chance(0.2) { continue }
+    found = working(limit, request, size, units) catch _ { continue }
+    margin = fraction(1).plus(fraction_of(limit.margin_percent).times(fraction(1, 100)))
+    least = Number.read(found.has.times(margin).shown(6, up: true)) else continue
+    amount = Amount.of(least - pick<Number>(edit rng, [0, 0, 0.000001])) else continue
+    request.demands[at].amount = amount
+  }
+}
+
+fn compare_awkward_limits(seed: u64) -> List<Verdict> {
+  var rng = random.new(seed)
+  var request = without_mistakes(seed, awkward.request(edit rng))
+  if rng.chance(0.5) { tighten(edit request, edit rng) }
+  largest = Amount(Number.units(Int.max_value()))
+  make_limits(edit request, edit rng, [0, 0.000001, 0.123456, 0.999999, 1, 1, 21.6, largest])
+  if rng.chance(0.7) { tighten_limits(edit request, edit rng) }
+  compare(seed, request, pick<Places>(edit rng, [0, 1, 2, 3, 6, 9, 50]))
+}
+
+test "the package agrees with the model on awkward limits" {
+  var seen = Map<Text, Int>()
+  for seed in 0..5000 {
+    for at, verdict in compare_awkward_limits(u64(seed)) {
+      limit = verdict.governing
+      if not limit.is_limit { continue }
+      if verdict.is_adequate and at > 0 { seen.increment("chosen later") }
+      if verdict.is_adequate and verdict.units > 1 { seen.increment("chosen in parallel") }
+      if limit.widened is not none { seen.increment("needs more places") }
+      if limit.basis is :disqualified(_) { seen.increment("disqualified") }
+      if limit.figures[3].starts_with("0.000000") { seen.increment("only just passes") }
+      if limit.figures[3].starts_with("-0.000000") { seen.increment("only just fails") }
+    }
+  }
+
+  expect seen.size == 6 and seen.all((_, count) => count > 100)
+}
+
+test "the package agrees with the model on limits from any seed" (seed: u64) {
+  _ = compare_awkward_limits(seed)
+}
 
 // Misspells a size's name wherever one column has it.
 fn misspell(edit table: Table, at: Size, name: Str) {
