@@ -1,7 +1,7 @@
 // A check's numbers, rounded for people to read. No decision is made from these.
 
 import big
-import ./checks { Check, required_places }
+import ./checks { Check, limit_places, required_places }
 import ./numbers { Exact, Places, Rounded }
 
 // What's required is rounded up, as is a limit's corrected figure, and everything else down. So a
@@ -96,9 +96,15 @@ internal fn Figures.for_report(check: Check, places: Places) -> Figures {
     decreases required_places - shown.places()
 
     if check.outcome is :rated(rating) {
-      proof enough_places_keep_order(
-        check.required, rating.capacity, shown.required, shown.capacity,
-      )
+      if check.limit is none {
+        proof enough_places_keep_order(
+          check.required, rating.capacity, shown.required, shown.capacity,
+        )
+      } else {
+        proof enough_places_keep_limit(
+          check.required, rating.capacity, shown.required, shown.capacity,
+        )
+      }
     }
 
     shown = rated_figures(check, shown.places() + 1)
@@ -138,6 +144,26 @@ proof fn enough_places_keep_order(low: Exact, high: Exact, ceiling: Rounded, flo
 
   // low <= high, and so low <= floor.
   mul_monotonic(low.top() * high.bottom(), high.top() * low.bottom(), extra)
+}
+
+// The same is true once there are enough to write `high` exactly. What an option comes to, such as
+// 10 / 3, may never have enough.
+proof fn enough_places_keep_limit(low: Exact, high: Exact, ceiling: Rounded, floor: Rounded) {
+  require ceiling.is_ceiling_of(low), floor.is_floor_of(high), floor.places == ceiling.places
+  require high.bottom() == big.power(10, limit_places), not high.is_below(low)
+  claim if floor.places >= limit_places { ceiling.steps.value() <= floor.steps.value() }
+
+  if floor.places < limit_places { return }
+  extra = big.power(10, floor.places - limit_places)
+  big.exponents_add(10, limit_places, floor.places - limit_places)
+  steps = high.top() * extra
+
+  // high <= floor
+  scaling_keeps_order(steps, floor.steps.value() + 1, high.bottom())
+
+  // low <= high, and so ceiling <= high.
+  mul_monotonic(low.top() * high.bottom(), high.top() * low.bottom(), extra)
+  scaling_keeps_order(ceiling.steps.value() - 1, steps, low.bottom())
 }
 
 proof fn rounding_keeps_order(low: Exact, high: Exact, floor: Rounded, ceiling: Rounded) {
