@@ -253,6 +253,16 @@ internal fn Demand.check(self, tables: [Table], situation: Situation) -> Check {
   claim result.passes() == @is_met(tables, situation)
   claim if result.outcome is :rated(_) and result.required.top() <= 0 { result.passes() }
 
+  // Whatever the margin, units that pass never really go over a limit: not one alone, unless they
+  // divide its figure, and not their total, if it adds up.
+  claim if result.passes() and @limit is some(terms) and result.outcome is :rated(rating) {
+    one = rating.corrected.top() * million
+    most = @amount.units * rating.corrected.bottom()
+    one <= most * situation.units
+      and (terms.in_parallel is :divides or one <= most)
+      and (terms.in_parallel is not :adds_up or one * situation.units <= most)
+  }
+
   outcome = @rate(tables, situation)
   terms = @limit else {
     required = Exact.of(@amount).plus_percent(@margin_percent)

@@ -186,6 +186,13 @@ internal fn Table.look_up(self, situation: Situation, worse: Worse) -> Lookup {
     }
   }
 
+  // No row that applies is harsher than the factor that's used.
+  claim every row in @rows {
+    if result is :factor(factor) and @applies(row, situation) {
+      not (if worse is :lower { row.factor < factor } else { row.factor > factor })
+    }
+  }
+
   readings = @columns.map(column => situation.reading(column))
   var worst: Amount? = none
   for at, row in @rows {
