@@ -1,7 +1,8 @@
 // Runs a large request in which only the last of 20,000 options is adequate, a rating whose
-// corrections have thousands of digits, and a table that names 100,000 sizes.
+// corrections have thousands of digits, a table that names 100,000 sizes, and 20,000 options that
+// are tried against limits.
 
-import sizing { Amount, CatalogSize, Demand, Number, Request, Row, Table }
+import sizing { Amount, CatalogSize, Demand, Limit, Number, Request, Row, Table }
 
 const sizes = 5000
 
@@ -67,8 +68,32 @@ fn try_many_names() {
   if not sizing.report(selection).contains("has 0.125 and needs 0.125") { panic("wrong figures") }
 }
 
+fn try_many_limits() {
+  // Ten tables divide each rating by 1024, so only the last option gets down to a quarter of 5000.
+  selection = sizing.select(Request {
+    catalog: List.filled_by(sizes, at => size_for(Amount(2 * sizes - 1 - at))),
+    tables: List.filled_by(10, at => banded_table("table {at}")),
+    conditions: Map.of_pairs([("heat", :number(49))]),
+    demands: List.filled_by(
+      5,
+      at => Limit {
+        name: "{at}",
+        rating: "load",
+        amount: 1250,
+        multiplier: 1024,
+        in_parallel: :divides,
+      }.as_demand(),
+    ),
+    unit_counts: [1, 2, 3, 4],
+  })
+
+  if selection.chosen is none or selection.rejected.size != 4 * sizes - 1 { panic("wrong option") }
+  if sizing.report(selection).count("comes to") != 4 * sizes { panic("wrong reasons") }
+}
+
 fn main() {
   try_many_options()
   try_many_tables()
   try_many_names()
+  try_many_limits()
 }
