@@ -2,6 +2,7 @@
 Picks the smallest catalog size that meets several demands after correction tables are applied, and
 names the demand that ruled out each smaller one. It suits cables, pumps, shelves, servers and
 anything else that comes in standard sizes, with ratings that shrink under heat, crowding or age.
+A demand can also be an [upper limit](#upper-limits), such as a voltage drop.
 
 Add it to a program with `stet add PATH local/sizing`, where PATH is this folder.
 
@@ -58,7 +59,7 @@ demo/main.stet sizes a cable, with tables that depend on the size and on the num
 | `catalog` | The sizes, **from the smallest to the largest**. Each has named `ratings`, and may have `properties` for tables to read, and a `max_units`. |
 | `tables` | Each multiplies the ratings that it `corrects` by the factor of the row that applies. |
 | `conditions` | Named numbers and labels, for tables to read. |
-| `demands` | Each needs a rating to be at least its `amount`, plus `margin_percent`. Units in parallel add up only for `load: :shared`. |
+| `demands` | Each needs a rating to be at least its `amount`, plus `margin_percent`. Units in parallel add up only for `load: :shared`. [Upper limits](#upper-limits) go here too, in any order or alone. No two may share a name. |
 | `unit_counts` | The numbers of identical units that may be used. The default is `[1]`. |
 | `prefer` | `:fewest_units`, the default, tries every size singly before any pair. `:smallest_size` tries every count of a size before the next size. |
 
@@ -69,7 +70,7 @@ column: `:anything`, `:label(text)`, `:exactly(n)`, `:at_most(n)`, `:at_least(n)
 - If no row applies, the size is disqualified. Nothing is interpolated or extrapolated. So if a table
   only matters sometimes, give the other cases a row whose factor is 1. Spell those cases out, since
   a row of just `:anything` also accepts conditions that lie beyond all the other rows.
-- If several rows apply, the lowest factor counts.
+- If several rows apply, the lowest factor counts, or for a limit the highest.
 - If a row might apply, but a value that it needs is missing, or is a label in place of a number or
   the reverse, the size is disqualified. So don't mix labels and numbers in one column.
 - A request is refused if a `:units_plus` column's condition is below zero. Zero and fractions are
@@ -85,10 +86,9 @@ That last check can't catch every misspelling. A row's factor is still lost with
   labels to check it against.
 
 Numbers are decimals with up to six places, below about 9.2 trillion. `Number.read(text)` reads one,
-and returns none rather than rounding it. Ratings, factors, demands and margins are Amounts, which
-can't be negative, and `Amount.of(number)` checks that. Everything that's worked out from them is an
-exact fraction of any size. For an upper limit, such as a voltage drop, state the rating so that
-more is better, as in amp-meters per volt.
+and returns none rather than rounding it. Ratings, factors, demands, multipliers and margins are
+Amounts, which can't be negative, and `Amount.of(number)` checks that. Everything that's worked out
+from them is an exact fraction of any size.
 
 ## What you get
 `select` returns a `Selection`. Its `chosen` is a `Trial`, or none if nothing is adequate, and its
@@ -102,7 +102,7 @@ refused even if the table corrects no rating that's demanded.
 | `trial.checks` | A `Check` for each demand, with what's `required`, and the corrected rating or why there's none. |
 | `trial.governing()` | The check with the least headroom, or the one that disqualified the size. |
 | `check.spare()`, `.headroom_percent()` | What's left on top of the margin. Both are `Exact`, which has `compare`, `round_down` and `round_up`. |
-| `Figures.of(check, places)` | A check's numbers for your own display. What's required is rounded up, and the rest down. |
+| `Figures.of(check, places)` | A check's numbers for your own display. What's required is rounded up, as is a limit's corrected figure, and the rest down. |
 | `report(selection)`, `trial_report(trial)` | Those figures as text, to two places unless you pass another number. |
 
 That rounding can make a demand that's met look short, as 10.12 against 10.13 when both are 10.125. A
@@ -116,38 +116,107 @@ as in `"2 × P40"` for one twin pump and `2 × "2 × P40"` for two.
 Options that `max_units` forbids aren't listed. If it forbids them all, or the catalog is empty,
 nothing is chosen or rejected, and the report is one line that begins "No option is allowed".
 
+## Upper limits
+To stay under something, write a `Limit`, and put its `as_demand()` among your demands. This cable
+carries 120 A for 180 m, which is 21.6 amp-kilometers, and may drop 20 V. Its "mv" is the millivolts
+that it drops for each amp and meter.
+
+```stet
+import local/sizing { Amount, CatalogSize, Demand, Limit, Request, Row, Table }
+
+fn cable(name: Str, amps: Amount, mv: Amount) -> CatalogSize {
+  CatalogSize { name, ratings: Map.of_pairs([("amps", amps), ("mv", mv)]) }
+}
+
+fn main() {
+  rows = [Row { cells: [:at_most(90)], factor: 1.2 }]
+  drop = Limit { name: "drop", rating: "mv", amount: 20, multiplier: 21.6, in_parallel: :divides }
+  selection = sizing.select(Request {
+    catalog: [cable("C50", 192, 1), cable("C70", 246, 0.69), cable("C95", 298, 0.52)],
+    tables: [Table { name: "hot", corrects: ["mv"], columns: [:condition("t")], rows }],
+    conditions: Map.of_pairs([("t", :number(70))]),
+    demands: [
+      Demand { name: "load", rating: "amps", amount: 120, margin_percent: 25, load: :shared },
+      drop.as_demand(),
+    ],
+  })
+
+  Console.print(sizing.report(selection))
+}
+```
+```
+Chosen: C70
+Governing demand: drop, comes to 17.89 and is limited to 20.00 (11.82% headroom)
+
+Demand  Rating and corrections          Corrected  Capacity  Required  Spare  Headroom
+load    246                                246.00    246.00    150.00  96.00    64.00%
+drop    limit: 0.69 × 21.6 × 1.2 (hot)      17.89     20.00     17.89   2.11    11.82%
+
+Ruled out  By    Because
+C50        drop  comes to 25.92 and is limited to 20.00 (-22.84% headroom)
+```
+
+| In a `Limit` | What it is |
+|-|-|
+| `name`, `rating` | Its own name, and that of the rating that it reads. |
+| `amount` | The most that's allowed. |
+| `multiplier` | What the rating is multiplied by. The default is 1. |
+| `margin_percent` | Raises what the option comes to. The default is 0. |
+| `in_parallel` | Whether the figure is `:on_each_unit`, `:divides` among the units, or `:adds_up`. There's no default. |
+
+One unit's corrected figure is its rating, times the multiplier and each table's factor. The option
+*comes to* that figure, combined over its units and then raised by the margin, and meets the limit
+if that's at most the amount. A size that can't be rated is disqualified, even with a multiplier of
+zero. A `Limit` has no `load`. If you set `load: :shared` on its demand, the request is refused.
+
+In a `Check`, in `Figures` and in a report's row, the amount is the capacity, and what the option
+comes to is what's required. So spare, headroom, governing and extra places work as for any demand,
+and an option that comes to zero has no headroom.
+
+| | |
+|-|-|
+| `check.limit` | The amount, or none if the check isn't a limit's. |
+| `check.comes_to()` | What the option comes to, as an `Exact`. It's none if the size was disqualified, where `check.required` is just zero. |
+| `rating.multiplier`, `.corrected` | The multiplier, and one unit's figure after it and the factors. |
+
 ## What's proved
 `select`, `report` and `trial_report` always end, and never overflow or panic, unless memory or the
 stack runs out. The only recursion is in the `big` library's arithmetic on very long numbers.
 
-Of every answer from `select`:
+Of every answer from `select`, where a limit counts as a demand:
 - The chosen option is an allowed one, and meets every demand with its margin, in exact arithmetic.
 - No allowed option that comes before it is adequate. If nothing is chosen, none is adequate.
+- An option meets a limit exactly when it can be rated, and comes to at most the amount by the rule
+  above. No margin lets its combined figure be over the amount. `as_demand` keeps every setting.
 - A size is never chosen unless each table that corrects a demanded rating has a row that applies,
-  and no row in doubt. The lowest factor of the rows that apply is the one that's used.
+  and no row in doubt. The lowest factor of the rows that apply is the one that's used, or for a
+  limit the highest.
 - No `:units` or `:units_plus` column reads fewer units than the chosen option has.
 - Each column reads the value that it names, to the last digit. A range includes just the ends that
   it says, and a name or a label matches only if it's exactly the same.
 - The rejected options are exactly the allowed ones before the chosen one, in order and once each.
   The governing demand of each is one that it doesn't meet.
-- Each check lists the catalog's own rating, and the name and factor of every table that corrects
-  it, in order. They multiply out to its corrected rating. Its capacity, requirement and headroom
-  are exact.
+- Each check lists the catalog's own rating, any multiplier, and the name and factor of every table
+  that corrects it, in order. They multiply out to its corrected rating. Its capacity, requirement
+  and headroom are exact. It has a `limit`, which is the amount, exactly when its demand is one.
 - A disqualified check names the missing rating, or else the first table that gave no factor, and
   says rightly whether the size was outside that table or a value couldn't be used.
 - The governing demand is the first that disqualified the size, or else the first with the least
-  headroom. A demand of zero counts as having the most.
+  headroom. A demand of zero counts as having the most, and so does a limit where the option comes
+  to zero.
 - `select` fails exactly when the request has one of the mistakes in `BadRequest`, and the one that
   it names is really there. With an empty catalog, no rating or size counts as unknown.
 
 Of the figures that people read:
-- `Figures` rounds what's required up and the rest down, by less than one step, to the places that
-  were asked for. Any shortfall shows in them, however small. Each prints as its exact value.
+- `Figures` rounds what's required and a limit's corrected figure up, and the rest down, by less
+  than one step, to the places that were asked for. Any shortfall, or excess over a limit, shows in
+  them, however small. Each prints as its exact value.
 - The same rounding holds for the text of each figure in a report's row for a demand, even a
-  disqualified one, and for the two figures in "has … and needs …", at the places that they show.
-- In both of those, the capacity reads as at least what's required exactly when the demand is met.
-  Places are added only to a demand that's met, and no more than that takes. A row's headroom gets
-  none.
+  disqualified one, and for the two figures in "has … and needs …" or "comes to … and is limited
+  to …", at the places that they show.
+- In all of those, the capacity reads as at least what's required exactly when the demand is met, so
+  a limit reads as kept exactly when it is. Places are added only to a demand that's met, and no
+  more than that takes. A row's headroom gets none.
 
 ### What's only tested
 The proofs about figures in reports stop at one row or one reason. These are only tested:
@@ -160,12 +229,12 @@ The proofs about figures in reports stop at one row or one reason. These are onl
 - That allowing more options after the chosen one adds almost no time.
 - The default values of fields, and that `Number.read`, `Amount.of` and `Units.of` refuse bad input.
 
-The tests compare every figure, reason and report with a plain model's, on over 10,000 generated
-requests. Half have small whole numbers, which often tie. The rest have negative, six-place and huge
-numbers, names and labels that are nearly the same, and demands within a millionth of a capacity.
-One with a negative count or an unknown size has to be refused, and is then mended and compared.
-A script runs a request with 20,000 options, one with 2,000 tables, and one whose table names
-100,000 sizes.
+The tests compare every figure, reason and report with a plain model's, on over 20,000 generated
+requests, half of them drawn with limits. Half of each kind have small whole numbers, which often
+tie. The rest have negative, six-place and huge numbers, names and labels that are nearly the same,
+and demands within a millionth of a capacity. One with a negative count or an unknown size has to be
+refused, and is then mended and compared. A script runs 20,000 options against plain demands and
+against limits, a request with 2,000 tables, and one whose table names 100,000 sizes.
 
 An `Amount` or a `Units` that you convert from a plain number is checked at run time. `Amount(n)`
 and `Units(n)` panic if it's out of range, where `.of(n)` returns none.

@@ -1,6 +1,6 @@
-// The example in README.md, which callers copy. Change both together.
+// The examples in README.md, which callers copy. Change both files together.
 
-import sizing { Amount, CatalogSize, Demand, Request, Row, Table }
+import sizing { Amount, CatalogSize, Demand, Limit, Request, Row, Table }
 
 fn pump(name: Str, flow: Amount, head: Amount) -> CatalogSize {
   CatalogSize { name, ratings: Map.of_pairs([("flow", flow), ("head", head)]) }
@@ -40,6 +40,37 @@ test "the example prints what README.md shows" {
     P40        peak  has 34.00 and needs 60.50 (-43.81% headroom)
     P60        peak  has 51.00 and needs 60.50 (-15.71% headroom)
     2 × P40    lift  has 18.00 and needs 20.00 (-10.00% headroom)
+
+    """
+}
+
+fn cable(name: Str, amps: Amount, mv: Amount) -> CatalogSize {
+  CatalogSize { name, ratings: Map.of_pairs([("amps", amps), ("mv", mv)]) }
+}
+
+test "the example of a limit prints what README.md shows" {
+  rows = [Row { cells: [:at_most(90)], factor: 1.2 }]
+  drop = Limit { name: "drop", rating: "mv", amount: 20, multiplier: 21.6, in_parallel: :divides }
+  selection = sizing.select(Request {
+    catalog: [cable("C50", 192, 1), cable("C70", 246, 0.69), cable("C95", 298, 0.52)],
+    tables: [Table { name: "hot", corrects: ["mv"], columns: [:condition("t")], rows }],
+    conditions: Map.of_pairs([("t", :number(70))]),
+    demands: [
+      Demand { name: "load", rating: "amps", amount: 120, margin_percent: 25, load: :shared },
+      drop.as_demand(),
+    ],
+  })
+
+  expect sizing.report(selection) == """
+    Chosen: C70
+    Governing demand: drop, comes to 17.89 and is limited to 20.00 (11.82% headroom)
+
+    Demand  Rating and corrections          Corrected  Capacity  Required  Spare  Headroom
+    load    246                                246.00    246.00    150.00  96.00    64.00%
+    drop    limit: 0.69 × 21.6 × 1.2 (hot)      17.89     20.00     17.89   2.11    11.82%
+
+    Ruled out  By    Because
+    C50        drop  comes to 25.92 and is limited to 20.00 (-22.84% headroom)
 
     """
 }
