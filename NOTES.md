@@ -26,7 +26,7 @@ A limit is a kind of demand, so a rule about demands covers limits too.
 - An option comes to its rating, times the limit's multiplier and each factor, combined over its
   units, and then raised by the margin.
 - A limit has to say how units combine. A setting of the other kind of demand can't be given, or is
-  refused.
+  refused. The demand that's made from a limit keeps the default load, which has no effect on it.
 - A value of the wrong kind for a row that might apply disqualifies the size.
 - A capacity that's exactly what's required is adequate, and so is coming to exactly a limit.
 - Headroom is what's spare as a percentage of what's required, margin included. A demand of zero has
