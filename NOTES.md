@@ -1,12 +1,15 @@
 # Notes
 
 ## Open questions about the spec
-None.
+- Should an option be chosen if it does with one unit out, but not with all its units running? The
+  ticket works everything out for one unit fewer, but all the units run from day to day. Then they
+  can go over a limit that adds up, be crowded below a demand, or lie outside a table. Choosing that
+  option would break rule 1 or 3, so it's ruled out. To lift that, those two rules have to change.
 
 ## Rules that must always hold
 A limit is a kind of demand, so a rule about demands covers limits too.
 1. What I'm given meets every one of my demands, and stays within every limit, with their margins,
-   in exact arithmetic.
+   in exact arithmetic, with all its units running.
 2. I'm given the first allowed option that's adequate, and am told that there's none only if none
    is. No size is accepted or passed over because of how another size did.
 3. A size is never chosen if my conditions lie outside a table that corrects a rating I need or
@@ -17,6 +20,8 @@ A limit is a kind of demand, so a rule about demands covers limits too.
 7. A mistake in my request that's refused is really there, and every request with one is refused.
 8. In a report, a demand's capacity reads as at least what's required exactly when the demand is met.
    So a limit reads as kept exactly when it is.
+9. If I say that one unit may be out, what I'm given can lose a unit and still meet my demands, with
+   their margins, in exact arithmetic.
 
 ## Other rules
 - The catalog's order says which size is smaller. It's never sorted.
@@ -43,3 +48,10 @@ A limit is a kind of demand, so a rule about demands covers limits too.
 - Names and labels are compared exactly, including their case and spaces.
 - A report or a refusal's message shows each control character in a name or a label as �, and leaves
   out invisible direction marks. The fields of a `Selection` or a `BadRequest` keep what was given.
+- If one unit may be out, an option is still all the units that are installed, for its name, its
+  place in the order, the unit counts and `max_units`. A single unit isn't allowed, or listed.
+- Its figures, and so its governing demand, are then those for one unit fewer, which is also what a
+  table counts. The exception is an option that fails only with all its units running. It's ruled
+  out with the figures for all of them, and its reason doesn't end in " with one unit out".
+- If one unit may be out and no option is allowed, the report's one line blames that, even for an
+  empty catalog. An empty list of unit counts is still refused.
