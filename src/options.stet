@@ -9,6 +9,7 @@ internal data Option { position: Size, units: Units }
 internal spec fn Option.is_allowed(self, request: Request) -> Bool {
   @position < request.catalog.size
     and request.unit_counts.has(@units)
+    and not (request.one_unit_may_be_out and @units == 1)
     and not (request.catalog[@position].max_units is some(most) and @units > most)
 }
 
@@ -23,13 +24,17 @@ internal spec fn Option.comes_before(self, other: Option, prefer: Preference) ->
 // Steps through the allowed options, with the most preferred first. There can be far too many to
 // list, and most searches end early.
 internal type Order { internal readonly request: read Request, counts: List<Units> }
-  claim every units: Units { @counts.has(units) == @request.unit_counts.has(units) }
+  claim every units: Units {
+    @counts.has(units)
+      == (@request.unit_counts.has(units) and not (@request.one_unit_may_be_out and units == 1))
+  }
   claim @counts.is_sorted()
 
 internal fn Order.of(request: Request) -> Order {
   claim identical(result.request, request)
 
-  Order { request, counts: request.unit_counts.sorted() }
+  fewest = if request.one_unit_may_be_out { 2 } else { 1 }
+  Order { request, counts: request.unit_counts.filter(units => units >= fewest).sorted() }
 }
 
 // Returns none if no option is allowed.

@@ -12,7 +12,8 @@ import ./trials { Trial }
 pub fn of_selection(selection: Selection, places: Places) -> Text {
   verdict = match selection.chosen {
     some(chosen) => "Chosen: {of_trial(chosen, places)}"
-    none if selection.rejected.is_empty() => "No option is allowed: the catalog is empty, or each size's max_units is below every unit count.\n"
+    none if selection.rejected.is_empty() =>
+      "No option is allowed: {why_none_is_allowed(selection)}.\n"
     none => "No option is adequate.\n"
   }
 
@@ -24,6 +25,14 @@ pub fn of_selection(selection: Selection, places: Places) -> Text {
   }
 
   "{verdict}\n{unicode.format_table(rows, [])}"
+}
+
+fn why_none_is_allowed(selection: Selection) -> Text {
+  if selection.one_unit_may_be_out {
+    "one unit may be out, and no size is allowed a count above 1"
+  } else {
+    "the catalog is empty, or each size's max_units is below every unit count"
+  }
 }
 
 pub fn of_trial(trial: Trial, places: Places) -> Text {

@@ -14,6 +14,8 @@ pub data Request {
   // The numbers of units that may be used, in any order.
   unit_counts: List<Units> = [1],
   prefer: Preference = :fewest_units,
+  // Whether an option also has to carry on while one of its units has failed or is being serviced.
+  one_unit_may_be_out: Bool = false,
 }
 
 // Which comes first: one large unit, or several small ones.

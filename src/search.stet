@@ -10,6 +10,8 @@ pub data Selection {
   chosen: Trial?,
   // Every option before the chosen one, in the order that they were tried.
   rejected: List<Trial>,
+  // What the request said.
+  one_unit_may_be_out: Bool = false,
 }
 
 fn situation_of(request: Request, option: Option) -> Situation {
@@ -70,6 +72,7 @@ pub fn first_adequate(request: Request) -> Selection fails BadRequest {
   claim terminates
   claim succeeds == request.is_valid()
   claim if fails mistake { request.has_mistake(mistake) }
+  claim if succeeds { result.one_unit_may_be_out == request.one_unit_may_be_out }
 
   // What's chosen suffices, and nothing that would be preferred to it does.
   claim if succeeds and result.chosen is some(chosen) {
@@ -120,6 +123,7 @@ pub fn first_adequate(request: Request) -> Selection fails BadRequest {
   // Corrections can hit a large size harder than a small one, and crowding can cost more than
   // another unit adds, so there's no bisecting.
   order = Order.of(request)
+  one_unit_may_be_out = request.one_unit_may_be_out
   var rejected = List<Trial>(), upcoming = order.first()
   while upcoming is some(option) {
     invariant if upcoming is some(next) { next.is_allowed(request) }
@@ -145,12 +149,15 @@ pub fn first_adequate(request: Request) -> Selection fails BadRequest {
     decreases (distance_to_end(request, upcoming).0, distance_to_end(request, upcoming).1)
 
     trial = try_option(request, option)
-    if trial.is_adequate() { return Selection { chosen: trial, rejected } }
+    if trial.is_adequate() {
+      return Selection { chosen: trial, rejected, one_unit_may_be_out }
+    }
+
     rejected.push(trial)
     upcoming = order.after(option)
   }
 
-  Selection { chosen: none, rejected }
+  Selection { chosen: none, rejected, one_unit_may_be_out }
 }
 
 fn try_option(request: Request, option: Option) -> Trial {
