@@ -21,6 +21,16 @@ internal spec fn Option.comes_before(self, other: Option, prefer: Preference) ->
   }
 }
 
+// Returns what's left of this option when one of its units is out.
+internal fn Option.less_one_unit(self) -> Option {
+  require @units > 1
+
+  // The search's claims call this too, so they'd share a slip in it.
+  claim result.position == @position and result.units + 1 == @units
+
+  Option { position: @position, units: @units - 1 }
+}
+
 // Steps through the allowed options, with the most preferred first. There can be far too many to
 // list, and most searches end early.
 internal type Order { internal readonly request: read Request, counts: List<Units> }

@@ -29,17 +29,39 @@ spec fn option_of(trial: Trial) -> Option {
   Option { position: trial.position, units: trial.units }
 }
 
-// Whether a trial is of an option that the request allows, and tells the truth about it.
-spec fn is_true_report(request: Request, trial: Trial) -> Bool {
-  option_of(trial).is_allowed(request)
-    and trial.is_right(request.demands, request.tables, situation_of(request, option_of(trial)))
+// Whether these units meet every demand when they all run.
+spec fn meets_demands(request: Request, running: Option) -> Bool {
+  running.position < request.catalog.size and every demand in request.demands {
+    demand.is_met(request.tables, situation_of(request, running))
+  }
 }
 
-// Whether an option is allowed, and meets every demand.
+// Whether an option meets every demand when one of its units is out.
+spec fn can_lose_a_unit(request: Request, option: Option) -> Bool {
+  option.units > 1 and meets_demands(request, option.less_one_unit())
+}
+
+// Whether an option's figures are to be for one unit out. If one may be, the only exception is an
+// option that fails just when they all run.
+spec fn shows_one_out(request: Request, option: Option) -> Bool {
+  request.one_unit_may_be_out
+    and (meets_demands(request, option) or not can_lose_a_unit(request, option))
+}
+
+// Whether a trial is of an option that the request allows, and tells the truth about it.
+spec fn is_true_report(request: Request, trial: Trial) -> Bool {
+  option = option_of(trial)
+  if not option.is_allowed(request) { return false }
+  if trial.has_one_unit_out != shows_one_out(request, option) { return false }
+  running = if trial.has_one_unit_out { option.less_one_unit() } else { option }
+  trial.is_right(request.demands, request.tables, situation_of(request, running))
+}
+
+// Whether an option is allowed, and meets every demand, even with one unit out if one may be.
 spec fn suffices(request: Request, option: Option) -> Bool {
-  option.is_allowed(request) and every demand in request.demands {
-    demand.is_met(request.tables, situation_of(request, option))
-  }
+  option.is_allowed(request)
+    and meets_demands(request, option)
+    and (not request.one_unit_may_be_out or can_lose_a_unit(request, option))
 }
 
 // Whether an option would have been preferred to the answer. Any is preferred to none.
@@ -165,5 +187,19 @@ fn try_option(request: Request, option: Option) -> Trial {
   claim option_of(result) == option and is_true_report(request, result)
   claim result.is_adequate() == suffices(request, option)
 
+  if not request.one_unit_may_be_out { return run_all_units(request, option) }
+
+  rest = situation_of(request, option.less_one_unit())
+  one_out =
+    Trial.run(request.demands, request.tables, rest, option.position, has_one_unit_out: true)
+  if not one_out.is_adequate() { return one_out }
+
+  // From day to day every unit runs, and one more can do harm. It can take a total over its limit,
+  // crowd the others, or put them outside a table.
+  all_running = run_all_units(request, option)
+  if all_running.is_adequate() { one_out } else { all_running }
+}
+
+fn run_all_units(request: Request, option: Option) -> Trial {
   Trial.run(request.demands, request.tables, situation_of(request, option), option.position)
 }

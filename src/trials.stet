@@ -10,7 +10,10 @@ pub type Trial {
   pub readonly size: Text,
   // The size's index in the catalog.
   pub readonly position: Size,
+  // All that are installed, including one that's out.
   pub readonly units: Units,
+  // Whether the checks are for one unit fewer than that.
+  pub readonly has_one_unit_out: Bool,
   // One for each demand, in the same order.
   pub readonly checks: List<Check>,
   governing_at: Size,
@@ -54,7 +57,7 @@ pub fn Trial.governing(self) -> read Check {
 
 pub fn Trial.is_adequate(self) -> Bool { @checks.all(check => check.passes()) }
 
-// Whether a trial tells the truth about these demands in this situation.
+// Whether a trial tells the truth about these demands, in the situation of the units that run.
 internal spec fn Trial.is_right(
   self,
   demands: [Demand],
@@ -62,19 +65,22 @@ internal spec fn Trial.is_right(
   situation: Situation,
 ) -> Bool {
   @size == situation.size.name
-    and @units == situation.units
+    and @units == situation.units + (if @has_one_unit_out { 1 } else { 0 })
     and @checks.size == demands.size
     and (every at, demand in demands { @checks[at].is_right(demand, tables, situation) })
     and (@is_adequate() or not demands[@governing_at].is_met(tables, situation))
 }
 
+// The situation counts just the units that run, so not one that's out.
 internal fn Trial.run(
   demands: [Demand],
   tables: [Table],
   situation: Situation,
   position: Size,
+  has_one_unit_out: Bool = false,
 ) -> Trial {
   require not demands.is_empty()
+  claim result.has_one_unit_out == has_one_unit_out
   claim result.is_right(demands, tables, situation) and result.position == position
   claim result.is_adequate() == every demand in demands { demand.is_met(tables, situation) }
 
@@ -90,7 +96,8 @@ internal fn Trial.run(
     if slacks[governing_at].is_enough() { other.is_enough() }
   }
 
-  Trial { size: situation.size.name, position, units: situation.units, checks, governing_at }
+  units = situation.units + Int(has_one_unit_out)
+  Trial { size: situation.size.name, position, units, has_one_unit_out, checks, governing_at }
 }
 
 // How much room a check leaves. The cases are in order, from the least to the most.

@@ -1,6 +1,8 @@
 // Requests that let one unit be out.
 
-import sizing { Amount, CatalogSize, Demand, Preference, Request, Trial }
+import sizing {
+  Amount, CatalogSize, Demand, Figures, Limit, Preference, Request, Row, Table, Trial,
+}
 
 fn size_of(name: Str, ratings: [(Text, Amount)]) -> CatalogSize {
   CatalogSize { name, ratings: Map.of_pairs(ratings) }
@@ -22,6 +24,44 @@ fn pumps() -> Request {
   }
 }
 
+fn cables() -> Request {
+  drop = Limit { name: "drop", rating: "mv", amount: 10, multiplier: 21.6, in_parallel: :divides }
+  Request {
+    catalog: [size_of("C50", [("mv", 1)]), size_of("C70", [("mv", 0.69)])],
+    demands: [drop.as_demand()],
+    unit_counts: [2, 3],
+    one_unit_may_be_out: true,
+  }
+}
+
+// The factors are for exactly one fan, two fans, and so on.
+fn fans(air: Amount, factors: List<Amount> = [1, 0.9, 0.85, 0.8]) -> Request {
+  rows = List.filled_by(factors.size, at => Row {
+    cells: [:exactly(sizing.Number(at + 1))],
+    factor: factors[at],
+  })
+
+  Request {
+    catalog: [size_of("F", [("air", 100)])],
+    tables: [Table { name: "duct", corrects: ["air"], columns: [:units], rows }],
+    demands: [Demand { name: "vent", rating: "air", amount: air, load: :shared }],
+    unit_counts: [2, 3, 4],
+    one_unit_may_be_out: true,
+  }
+}
+
+// It takes two of S or one of L to do the work.
+fn servers(most_power: Amount) -> Request {
+  power = Limit { name: "power", rating: "w", amount: most_power, in_parallel: :adds_up }
+  Request {
+    catalog: [size_of("S", [("cpu", 8), ("w", 300)]), size_of("L", [("cpu", 16), ("w", 400)])],
+    demands: [Demand { name: "work", rating: "cpu", amount: 15, load: :shared }, power.as_demand()],
+    unit_counts: [2, 3],
+    prefer: :smallest_size,
+    one_unit_may_be_out: true,
+  }
+}
+
 fn summary(trial: Trial) -> Text { "{trial.units} {trial.size} ({trial.governing().demand})" }
 
 // Lists the rejected options and then the chosen one, each with its governing demand.
@@ -30,10 +70,21 @@ fn story(request: Request) -> Text {
   "{selection.rejected.map(summary).join(", ")} => {selection.chosen.map(summary) else "nothing"}"
 }
 
+fn chosen_for(request: Request) -> Trial {
+  sizing.select(request).chosen else panic("an option is adequate")
+}
+
+// Shows a trial's governing figures, in the order of a report's row.
+fn figures(trial: Trial) -> Text {
+  shown = Figures.of(trial.governing(), 2) else panic("it's rated")
+  "{shown.corrected} {shown.capacity} {shown.required}"
+}
+
 fn report_on(request: Request) -> Text { sizing.report(sizing.select(request)) }
 
 test "no unit may be out unless the request says so" {
   request = Request { catalog: pumps().catalog, demands: pumps().demands, unit_counts: [1, 2, 3] }
+  expect not chosen_for(request).has_one_unit_out
   expect report_on(request) == """
     Chosen: P90
     Governing demand: peak, has 90.00 and needs 70.00 (28.57% headroom)
@@ -74,3 +125,77 @@ test "if no option is allowed, for whatever reason, the report is one line" {
 }
 
 expect sizing.select(Request { ..pumps(), unit_counts: [] }) fails :no_unit_counts
+
+test "an option is all its units, and its figures are for one fewer" {
+  expect story(pumps()) == "2 P40 (peak), 2 P60 (peak) => 2 P90 (peak)"
+  expect figures(chosen_for(pumps())) == "90.00 90.00 70.00"
+  expect chosen_for(pumps()).has_one_unit_out
+  expect sizing.select(pumps()).rejected.all(trial => trial.has_one_unit_out)
+}
+
+test "the smallest size can come first" {
+  expect story(Request { ..pumps(), prefer: :smallest_size })
+    == "2 P40 (peak), 3 P40 (lift), 2 P60 (peak) => 3 P60 (lift)"
+}
+
+test "a size's most units include the one that's out" {
+  var request = pumps()
+  request.catalog[2].max_units = 1
+  expect story(request) == "2 P40 (peak), 2 P60 (peak), 3 P40 (lift) => 3 P60 (lift)"
+
+  request.catalog[1].max_units = 2
+  expect story(request) == "2 P40 (peak), 2 P60 (peak), 3 P40 (lift) => nothing"
+  expect report_on(request).starts_with("No option is adequate.\n")
+}
+
+test "a limit divides among the units that are left" {
+  expect story(cables()) == "2 C50 (drop), 2 C70 (drop), 3 C50 (drop) => 3 C70 (drop)"
+  expect sizing.select(cables()).rejected.map(figures)
+    == ["21.60 10.00 21.60", "14.91 10.00 14.91", "21.60 10.00 10.80"]
+  expect figures(chosen_for(cables())) == "14.91 10.00 7.46"
+}
+
+test "a table counts the units that are left" {
+  expect story(fans(180)) == "2 F (vent) => 3 F (vent)"
+  expect figures(sizing.select(fans(180)).rejected[0]) == "100.00 100.00 180.00"
+  expect figures(chosen_for(fans(180))) == "90.00 180.00 180.00"
+
+  expect story(fans(180.000001)) == "2 F (vent), 3 F (vent) => 4 F (vent)"
+  expect figures(chosen_for(fans(180.000001))) == "85.00 255.00 180.01"
+}
+
+test "the largest count can lose a unit" {
+  chosen = chosen_for(Request { ..pumps(), unit_counts: [Int.max_value()] })
+  :rated(peak) = chosen.checks[0].outcome else panic("it's rated")
+  expect chosen.size == "P60" and chosen.units == Int.max_value()
+  expect "{peak.capacity.round_down(0)}" == "553402322211286548360"
+}
+
+test "an option is ruled out if it goes over a limit when all its units run" {
+  expect story(servers(900)) == "2 S (work) => 3 S (work)"
+  expect story(servers(899.999999)) == "2 S (work), 3 S (power) => 2 L (work)"
+
+  over = sizing.select(servers(899.999999)).rejected[1]
+  expect not over.has_one_unit_out and figures(over) == "300.00 899.99 900.00"
+}
+
+test "an option is ruled out if it's crowded below a demand when all its units run" {
+  request = fans(180, [1, 0.9, 0.5, 0.5])
+  expect story(request) == "2 F (vent), 3 F (vent), 4 F (vent) => nothing"
+
+  // Four fail only with one out, and three only with none out.
+  rejected = sizing.select(request).rejected
+  expect rejected.map(trial => trial.has_one_unit_out) == [true, false, true]
+  expect figures(rejected[1]) == "50.00 150.00 180.00"
+}
+
+test "an option is ruled out if it's outside a table when all its units run" {
+  selection = sizing.select(fans(180, [1, 0.9]))
+  expect selection.chosen is none
+
+  // Four are outside it either way, so they're counted as three.
+  for trial in selection.rejected[1..] {
+    expect trial.governing().outcome == :disqualified(:outside_table("duct", "units = 3"))
+    expect trial.has_one_unit_out == (trial.units == 4)
+  }
+}
