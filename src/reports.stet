@@ -21,7 +21,7 @@ pub fn of_selection(selection: Selection, places: Places) -> Text {
 
   var rows: List<List<Text>> = [["Ruled out", "By", "Because"]]
   for trial in selection.rejected {
-    rows.push([option_name(trial), trial.governing().demand, reason(trial.governing(), places)])
+    rows.push([option_name(trial), trial.governing().demand, governing_reason(trial, places)])
   }
 
   "{verdict}\n{unicode.format_table(rows, [])}"
@@ -41,8 +41,7 @@ pub fn of_trial(trial: Trial, places: Places) -> Text {
   ]
   for check in trial.checks { rows.push(row_of(check, places)) }
 
-  governing = trial.governing()
-  why = "Governing demand: {governing.demand}, {reason(governing, places)}"
+  why = "Governing demand: {trial.governing().demand}, {governing_reason(trial, places)}"
   heading = "{as_one_line(option_name(trial))}\n{as_one_line(why)}"
   "{heading}\n\n{unicode.format_table(rows, [:left, :left, :right, :right, :right, :right, :right])}"
 }
@@ -132,6 +131,16 @@ fn row_of(check: Check, places: Places) -> List<Text> {
         shown.headroom_percent.map(percent => "{percent}%") else "-",
       ]
     }
+  }
+}
+
+// A disqualification gives no figures, so it doesn't say how many units they're for.
+fn governing_reason(trial: Trial, places: Places) -> Text {
+  text = reason(trial.governing(), places)
+  if trial.has_one_unit_out and trial.governing().outcome is :rated(_) {
+    "{text} with one unit out"
+  } else {
+    text
   }
 }
 

@@ -199,3 +199,87 @@ test "an option is ruled out if it's outside a table when all its units run" {
     expect trial.has_one_unit_out == (trial.units == 4)
   }
 }
+
+test "both reports end a reason with the unit that's out" {
+  selection = sizing.select(pumps())
+  expect sizing.report(selection) == """
+    Chosen: 2 × P90
+    Governing demand: peak, has 90.00 and needs 70.00 (28.57% headroom) with one unit out
+
+    Demand  Rating and corrections  Corrected  Capacity  Required  Spare  Headroom
+    peak    90                          90.00     90.00     70.00  20.00    28.57%
+    lift    40                          40.00     40.00     20.00  20.00   100.00%
+
+    Ruled out  By    Because
+    2 × P40    peak  has 40.00 and needs 70.00 (-42.86% headroom) with one unit out
+    2 × P60    peak  has 60.00 and needs 70.00 (-14.29% headroom) with one unit out
+
+    """
+
+  expect sizing.trial_report(selection.rejected[0]).starts_with("""
+    2 × P40
+    Governing demand: peak, has 40.00 and needs 70.00 (-42.86% headroom) with one unit out
+
+    """)
+}
+
+test "a report's rows are for the units that are left, and are worded as ever" {
+  expect sizing.trial_report(chosen_for(Request { ..pumps(), prefer: :smallest_size })) == """
+    3 × P60
+    Governing demand: lift, has 32.00 and needs 20.00 (60.00% headroom) with one unit out
+
+    Demand  Rating and corrections  Corrected  Capacity  Required  Spare  Headroom
+    peak    60                          60.00    120.00     70.00  50.00    71.42%
+    lift    32                          32.00     32.00     20.00  12.00    60.00%
+
+    """
+
+  expect sizing.trial_report(chosen_for(fans(180))) == """
+    3 × F
+    Governing demand: vent, has 180.00 and needs 180.00 (0.00% headroom) with one unit out
+
+    Demand  Rating and corrections  Corrected  Capacity  Required  Spare  Headroom
+    vent    100 × 0.9 (duct)            90.00    180.00    180.00   0.00     0.00%
+
+    """
+}
+
+test "a limit's reason, the least shortfall and a reason without headroom all say so" {
+  expect report_on(cables())
+    .contains("drop, comes to 7.46 and is limited to 10.00 (34.19% headroom) with one unit out\n")
+  expect report_on(fans(180.000001))
+    .ends_with("3 × F      vent  has 180.00 and needs 180.01 (-0.01% headroom) with one unit out\n")
+  expect report_on(fans(0)).contains("vent, has 100.00 and needs 0.00 with one unit out\n")
+}
+
+test "a disqualification doesn't say so, and an exact fit still gets its places" {
+  selection = sizing.select(Request {
+    catalog: [size_of("A", []), size_of("B", [("r", 10.125)])],
+    demands: [Demand { name: "need", rating: "r", amount: 10.125, load: :shared }],
+    unit_counts: [2],
+    one_unit_may_be_out: true,
+  })
+
+  expect sizing.report(selection) == """
+    Chosen: 2 × B
+    Governing demand: need, has 10.125 and needs 10.125 (0.00% headroom) with one unit out
+
+    Demand  Rating and corrections  Corrected  Capacity  Required  Spare  Headroom
+    need    10.125                     10.125    10.125    10.125  0.000     0.00%
+
+    Ruled out  By    Because
+    2 × A      need  has no "r" rating
+
+    """
+
+  expect sizing.trial_report(selection.rejected[0]).contains("need, has no \"r\" rating\n")
+}
+
+test "a reason whose figures are for all the units doesn't say that one is out" {
+  expect report_on(servers(850)).ends_with("""
+    Ruled out  By     Because
+    2 × S      work   has 8.00 and needs 15.00 (-46.67% headroom) with one unit out
+    3 × S      power  comes to 900.00 and is limited to 850.00 (-5.56% headroom)
+
+    """)
+}
