@@ -265,6 +265,7 @@ data Verdict {
   size: Text,
   position: Int,
   units: Int,
+  has_one_unit_out: Bool = false,
   is_adequate: Bool,
   findings: List<Finding>,
   governing: Finding,
@@ -292,12 +293,23 @@ fn verdict_on(request: Request, position: Size, units: Int, places: Places) -> V
   Verdict { size: size.name, position, units, is_adequate, findings, governing }
 }
 
+// The figures are for one unit fewer, unless that would hide a failure when all the units run.
+fn verdict_with_one_out(request: Request, position: Size, units: Int, places: Places) -> Verdict {
+  daily = verdict_on(request, position, units, places)
+  rest = verdict_on(request, position, units - 1, places)
+  if rest.is_adequate and not daily.is_adequate { return daily }
+  Verdict { ..rest, units, has_one_unit_out: true }
+}
+
 fn modeled(request: Request, places: Places) -> List<Verdict> {
   var verdicts = List<Verdict>()
   for position, size in request.catalog {
     for units in Set.of(request.unit_counts).keys().sorted() {
-      if units <= (size.max_units else units) {
+      if units > (size.max_units else units) { continue }
+      if not request.one_unit_may_be_out {
         verdicts.push(verdict_on(request, position, units, places))
+      } else if units > 1 {
+        verdicts.push(verdict_with_one_out(request, position, units, places))
       }
     }
   }
@@ -340,6 +352,7 @@ fn verdict_of(trial: Trial, places: Places) -> Verdict {
     size: trial.size,
     position: trial.position,
     units: trial.units,
+    has_one_unit_out: trial.has_one_unit_out,
     is_adequate: trial.is_adequate(),
     findings: trial.checks.map(check => finding_of(check, places)),
     governing: finding_of(trial.governing(), places),
@@ -376,7 +389,8 @@ fn basis_text(basis: Basis) -> Text {
   }
 }
 
-fn reason_text(finding: Finding) -> Text {
+fn reason_text(verdict: Verdict) -> Text {
+  finding = verdict.governing
   if finding.basis is :disqualified(_) { return basis_text(finding.basis) }
   [_, has, needs, _, headroom] = finding.reported() else panic("there are five figures")
   comparison = if finding.is_limit {
@@ -385,7 +399,8 @@ fn reason_text(finding: Finding) -> Text {
     "has {has} and needs {needs}"
   }
 
-  if headroom == "-" { comparison } else { "{comparison} ({headroom} headroom)" }
+  out = if verdict.has_one_unit_out { " with one unit out" } else { "" }
+  if headroom == "-" { "{comparison}{out}" } else { "{comparison} ({headroom} headroom){out}" }
 }
 
 fn trial_text(verdict: Verdict) -> Text {
@@ -398,12 +413,16 @@ fn trial_text(verdict: Verdict) -> Text {
     rows.push(names + finding.reported())
   }
 
-  governing = "Governing demand: {verdict.governing.demand}, {reason_text(verdict.governing)}"
+  governing = "Governing demand: {verdict.governing.demand}, {reason_text(verdict)}"
   table = unicode.format_table(rows, [:left, :left, :right, :right, :right, :right, :right])
   "{option_text(verdict)}\n{governing}\n\n{table}"
 }
 
-fn selection_text(verdicts: [Verdict]) -> Text {
+fn selection_text(request: Request, verdicts: [Verdict]) -> Text {
+  if verdicts.is_empty() and request.one_unit_may_be_out {
+    return "No option is allowed: one unit may be out, and no size is allowed a count above 1.\n"
+  }
+
   if verdicts.is_empty() {
     return "No option is allowed: the catalog is empty, or each size's max_units is below every unit count.\n"
   }
@@ -414,7 +433,7 @@ fn selection_text(verdicts: [Verdict]) -> Text {
     if verdict.is_adequate {
       text = "Chosen: {trial_text(verdict)}"
     } else {
-      rows.push([option_text(verdict), verdict.governing.demand, reason_text(verdict.governing)])
+      rows.push([option_text(verdict), verdict.governing.demand, reason_text(verdict)])
     }
   }
 
@@ -473,7 +492,7 @@ fn compare(seed: u64, request: Request, places: Places) -> List<Verdict> {
     == (seed, verdicts.map(verdict => verdict.unwidened()))
   expect (selection.chosen is not none) == verdicts.any(verdict => verdict.is_adequate)
 
-  expect sizing.report(selection, places) == selection_text(verdicts)
+  expect sizing.report(selection, places) == selection_text(request, verdicts)
   for at, trial in trials {
     expect sizing.trial_report(trial, places) == trial_text(verdicts[at])
   }
@@ -702,6 +721,78 @@ test "the package agrees with the model on awkward limits" {
 
 test "the package agrees with the model on limits from any seed" (seed: u64) {
   _ = compare_awkward_limits(seed)
+}
+
+// Gives each count its own factor, up to some count, so that one more unit often does harm.
+fn random_crowding(edit rng: Rng) -> Table {
+  rows = List.filled_by(2 + rng.below(3), at => Row {
+    cells: [:exactly(Number(at + 1))],
+    factor: pick<Amount>(edit rng, [0.25, 0.5, 1, 1, 2]),
+  })
+
+  Table { name: "crowding", corrects: ["flow", "head"], columns: [:units], rows }
+}
+
+test "the package agrees with the model when one unit may be out" {
+  var seen = Map<Text, Int>()
+  for seed in 0..5000 {
+    var rng = random.new(u64(seed) + 10_000)
+    var request = without_mistakes(u64(seed), random_request(u64(seed)))
+    if rng.chance(0.7) {
+      make_limits(edit request, edit rng, [0, 0.5, 0.5, 1, 1, 1, 2])
+    }
+
+    if rng.chance(0.5) { request.tables = [random_crowding(edit rng)] }
+    request.one_unit_may_be_out = true
+    verdicts = compare(u64(seed), request, Places(seed % 4))
+    if verdicts.is_empty() { seen.increment("none is allowed") }
+    for at, verdict in verdicts {
+      if verdict.is_adequate and at > 0 { seen.increment("chosen later") }
+      if verdict.has_one_unit_out { continue }
+      seen.increment(match verdict.governing.basis {
+        :disqualified(_) => "disqualified when all run"
+        :rated(_, _, _) if verdict.governing.is_limit => "over a limit when all run"
+        :rated(_, _, _) => "short when all run"
+      })
+    }
+  }
+
+  expect seen.size == 5 and seen.all((_, count) => count > 50)
+}
+
+// Tightens the request first, and then adds a unit to each count, so what's left is a close call.
+fn compare_awkward_one_out(seed: u64) -> List<Verdict> {
+  var rng = random.new(seed)
+  var request = without_mistakes(seed, awkward.request(edit rng))
+  if rng.chance(0.7) { tighten(edit request, edit rng) }
+  if rng.chance(0.5) {
+    make_limits(edit request, edit rng, [0, 0.000001, 0.999999, 1, 21.6])
+    tighten_limits(edit request, edit rng)
+  }
+
+  request.unit_counts += request.unit_counts.map(units => Units(units + 1))
+  request.one_unit_may_be_out = true
+  compare(seed, request, pick<Places>(edit rng, [0, 1, 2, 3, 6, 9, 50]))
+}
+
+test "the package agrees with the model on awkward requests with one unit out" {
+  var seen = Map<Text, Int>()
+  for seed in 0..2500 {
+    for at, verdict in compare_awkward_one_out(u64(seed)) {
+      if verdict.is_adequate and at > 0 { seen.increment("chosen later") }
+      if not verdict.has_one_unit_out { seen.increment("fails only when all run") }
+      if verdict.governing.widened is not none { seen.increment("needs more places") }
+      spare = verdict.governing.figures[3]
+      if spare.starts_with("0.000000") { seen.increment("only just passes") }
+      if spare.starts_with("-0.000000") { seen.increment("only just fails") }
+    }
+  }
+
+  expect seen.size == 5 and seen.all((_, count) => count > 50)
+}
+
+test "the package agrees with the model on one unit out from any seed" (seed: u64) {
+  _ = compare_awkward_one_out(seed)
 }
 
 // Misspells a size's name wherever one column has it.
