@@ -1,5 +1,6 @@
 // Tries the options in order, until one is adequate.
 
+import ./catalog { Units }
 import ./options { Option, Order }
 import ./requests { BadRequest, Request }
 import ./tables { Situation }
@@ -48,13 +49,22 @@ spec fn shows_one_out(request: Request, option: Option) -> Bool {
     and (meets_demands(request, option) or not can_lose_a_unit(request, option))
 }
 
+// The units that a trial says its checks are for.
+spec fn running_in(trial: Trial) -> Option {
+  if trial.has_one_unit_out { option_of(trial).less_one_unit() } else { option_of(trial) }
+}
+
+spec fn has_true_figures(request: Request, trial: Trial) -> Bool {
+  opaque
+
+  trial.is_right(request.demands, request.tables, situation_of(request, running_in(trial)))
+}
+
 // Whether a trial is of an option that the request allows, and tells the truth about it.
 spec fn is_true_report(request: Request, trial: Trial) -> Bool {
-  option = option_of(trial)
-  if not option.is_allowed(request) { return false }
-  if trial.has_one_unit_out != shows_one_out(request, option) { return false }
-  running = if trial.has_one_unit_out { option.less_one_unit() } else { option }
-  trial.is_right(request.demands, request.tables, situation_of(request, running))
+  option_of(trial).is_allowed(request)
+    and trial.has_one_unit_out == shows_one_out(request, option_of(trial))
+    and has_true_figures(request, trial)
 }
 
 // Whether an option is allowed, and meets every demand, even with one unit out if one may be.
@@ -107,10 +117,21 @@ pub fn first_adequate(request: Request) -> Selection fails BadRequest {
     }
   }
 
-  // It's never rated as if it had fewer units than it has.
+  // It's never rated as if it had fewer units than are running.
   claim if succeeds and result.chosen is some(chosen) {
     every table in request.tables {
       table.counts_every_unit(situation_of(request, option_of(chosen)))
+        and (not chosen.has_one_unit_out
+          or table.counts_every_unit(situation_of(request, option_of(chosen).less_one_unit())))
+    }
+  }
+
+  // If a unit may be out, neither losing it nor having it back leaves any demand unmet.
+  claim if succeeds and request.one_unit_may_be_out and result.chosen is some(chosen) {
+    chosen.units >= 2 and chosen.has_one_unit_out and every running: Units {
+      if chosen.units - 1 <= running <= chosen.units {
+        meets_demands(request, Option { position: chosen.position, units: running })
+      }
     }
   }
 
@@ -119,6 +140,7 @@ pub fn first_adequate(request: Request) -> Selection fails BadRequest {
     every trial in result.rejected {
       is_true_report(request, trial)
         and not trial.is_adequate()
+        and not meets_demands(request, running_in(trial))
         and is_preferred(request, option_of(trial), result.chosen)
     }
   }
@@ -183,23 +205,40 @@ pub fn first_adequate(request: Request) -> Selection fails BadRequest {
 }
 
 fn try_option(request: Request, option: Option) -> Trial {
-  proved require option.is_allowed(request) and not request.demands.is_empty()
+  proved require option.is_allowed(request) and request.is_valid()
+  claim never panics except ["deep recursion"]
   claim option_of(result) == option and is_true_report(request, result)
   claim result.is_adequate() == suffices(request, option)
 
-  if not request.one_unit_may_be_out { return run_all_units(request, option) }
-
-  rest = situation_of(request, option.less_one_unit())
-  one_out =
-    Trial.run(request.demands, request.tables, rest, option.position, has_one_unit_out: true)
-  if not one_out.is_adequate() { return one_out }
+  trial = run(request, option, has_one_unit_out: request.one_unit_may_be_out)
+  if not trial.is_adequate() or not trial.has_one_unit_out { return trial }
 
   // From day to day every unit runs, and one more can do harm. It can take a total over its limit,
   // crowd the others, or put them outside a table.
-  all_running = run_all_units(request, option)
-  if all_running.is_adequate() { one_out } else { all_running }
+  all_running = run(request, option, has_one_unit_out: false)
+  if all_running.is_adequate() { trial } else { all_running }
 }
 
-fn run_all_units(request: Request, option: Option) -> Trial {
-  Trial.run(request.demands, request.tables, situation_of(request, option), option.position)
+fn run(request: Request, option: Option, has_one_unit_out: Bool) -> Trial {
+  proved require option.position < request.catalog.size and request.is_valid()
+  proved require option.units > 1 or not has_one_unit_out
+  claim never panics except ["deep recursion"]
+  claim option_of(result) == option and result.has_one_unit_out == has_one_unit_out
+  claim has_true_figures(request, result)
+  claim result.is_adequate()
+    == if has_one_unit_out {
+      can_lose_a_unit(request, option)
+    } else {
+      meets_demands(request, option)
+    }
+
+  running = if has_one_unit_out { option.less_one_unit() } else { option }
+  situation = situation_of(request, running)
+  trial = Trial.run(request.demands, request.tables, situation, option.position, has_one_unit_out)
+  prove trial.is_right(request.demands, request.tables, situation)
+  prove running_in(trial) == running
+  prove identical(situation_of(request, running_in(trial)), situation)
+  prove has_true_figures(request, trial)
+
+  trial
 }

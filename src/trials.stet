@@ -68,7 +68,8 @@ internal spec fn Trial.is_right(
     and @units == situation.units + (if @has_one_unit_out { 1 } else { 0 })
     and @checks.size == demands.size
     and (every at, demand in demands { @checks[at].is_right(demand, tables, situation) })
-    and (@is_adequate() or not demands[@governing_at].is_met(tables, situation))
+    and (not demands[@governing_at].is_met(tables, situation)
+      or every demand in demands { demand.is_met(tables, situation) })
 }
 
 // The situation counts just the units that run, so not one that's out.
