@@ -54,6 +54,7 @@ spec fn running_in(trial: Trial) -> Option {
   if trial.has_one_unit_out { option_of(trial).less_one_unit() } else { option_of(trial) }
 }
 
+// Whether its checks are right for those units.
 spec fn has_true_figures(request: Request, trial: Trial) -> Bool {
   opaque
 
@@ -170,6 +171,7 @@ pub fn first_adequate(request: Request) -> Selection fails BadRequest {
   one_unit_may_be_out = request.one_unit_may_be_out
   var rejected = List<Trial>(), upcoming = order.first()
   while upcoming is some(option) {
+    // Only allowed options are tried.
     invariant if upcoming is some(next) { next.is_allowed(request) }
     invariant every trial in rejected {
       is_true_report(request, trial)
@@ -184,6 +186,7 @@ pub fn first_adequate(request: Request) -> Selection fails BadRequest {
       }
     }
 
+    // They're listed as they're tried, which is in the order of preference.
     invariant every later, trial in rejected {
       every earlier in rejected[..later] {
         option_of(earlier).comes_before(option_of(trial), request.prefer)
@@ -204,6 +207,7 @@ pub fn first_adequate(request: Request) -> Selection fails BadRequest {
   Selection { chosen: none, rejected, one_unit_may_be_out }
 }
 
+// If a unit may be out, the trial is for one unit fewer, unless that would hide a failure.
 fn try_option(request: Request, option: Option) -> Trial {
   proved require option.is_allowed(request) and request.is_valid()
   claim never panics except ["deep recursion"]
@@ -235,6 +239,8 @@ fn run(request: Request, option: Option, has_one_unit_out: Bool) -> Trial {
   running = if has_one_unit_out { option.less_one_unit() } else { option }
   situation = situation_of(request, running)
   trial = Trial.run(request.demands, request.tables, situation, option.position, has_one_unit_out)
+
+  // The trial names the very units that it was run on.
   prove trial.is_right(request.demands, request.tables, situation)
   prove running_in(trial) == running
   prove identical(situation_of(request, running_in(trial)), situation)
