@@ -1,6 +1,6 @@
 // Runs a large request in which only the last of 20,000 options is adequate, a rating whose
-// corrections have thousands of digits, a table that names 100,000 sizes, and 20,000 options that
-// are tried against limits.
+// corrections have thousands of digits, a table that names 100,000 sizes, 20,000 options that are
+// tried against limits, and 20,000 that are tried both with one unit out and with all running.
 
 import sizing { Amount, CatalogSize, Demand, Limit, Number, Request, Row, Table }
 
@@ -91,9 +91,34 @@ fn try_many_limits() {
   if sizing.report(selection).count("comes to") != 4 * sizes { panic("wrong reasons") }
 }
 
+fn try_many_with_one_out() {
+  // Ten tables divide each rating by 1024. Two units of any size but the last are then over the
+  // limit, though one is within it, so each option has to be worked out both ways.
+  options = 4 * sizes
+  power = Limit {
+    name: "power",
+    rating: "load",
+    amount: Amount(2 * options),
+    in_parallel: :adds_up,
+  }
+
+  selection = sizing.select(Request {
+    catalog: List.filled_by(options, at => size_for(Amount(1024 * (2 * options - 1 - at)))),
+    tables: List.filled_by(10, at => banded_table("table {at}")),
+    conditions: Map.of_pairs([("heat", :number(49))]),
+    demands: [power.as_demand()],
+    unit_counts: [1, 2],
+    one_unit_may_be_out: true,
+  })
+
+  if selection.chosen is none or selection.rejected.size != options - 1 { panic("wrong option") }
+  if sizing.report(selection).count("with one unit out") != 1 { panic("wrong reasons") }
+}
+
 fn main() {
   try_many_options()
   try_many_tables()
   try_many_names()
   try_many_limits()
+  try_many_with_one_out()
 }
