@@ -2,7 +2,8 @@
 Picks the smallest catalog size that meets several demands after correction tables are applied, and
 names the demand that ruled out each smaller one. It suits cables, pumps, shelves, servers and
 anything else that comes in standard sizes, with ratings that shrink under heat, crowding or age.
-A demand can also be an [upper limit](#upper-limits), such as a voltage drop.
+A demand can also be an [upper limit](#upper-limits), such as a voltage drop, and a request can
+ask to carry on with [one unit out](#one-unit-out).
 
 Add it to a program with `stet add PATH local/sizing`, where PATH is this folder.
 
@@ -62,6 +63,7 @@ demo/main.stet sizes a cable, with tables that depend on the size and on the num
 | `demands` | Each needs a rating to be at least its `amount`, plus `margin_percent`. Units in parallel add up only for `load: :shared`. [Upper limits](#upper-limits) go here too, in any order or alone. No two may share a name. |
 | `unit_counts` | The numbers of identical units that may be used. The default is `[1]`. |
 | `prefer` | `:fewest_units`, the default, tries every size singly before any pair. `:smallest_size` tries every count of a size before the next size. |
+| `one_unit_may_be_out` | Whether an option also has to do with [one unit out](#one-unit-out). The default is `false`. |
 
 A table's column is a `:condition(name)`, a size's `:property(name)`, the `:size_name`, the number of
 `:units`, or `:units_plus(name)`, which adds a condition to that number. A row has a cell for each
@@ -179,19 +181,69 @@ and an option that comes to zero has no headroom.
 | `check.comes_to()` | What the option comes to, as an `Exact`. It's none if the size was disqualified, where `check.required` is just zero. |
 | `rating.multiplier`, `.corrected` | The multiplier, and one unit's figure after it and the factors. |
 
+## One unit out
+To carry on when a unit fails or is being serviced, set `one_unit_may_be_out`. With `pump` from the
+first example:
+
+```stet
+fn main() {
+  selection = sizing.select(Request {
+    catalog: [pump("P40", 40, 18), pump("P60", 60, 32)],
+    demands: [
+      Demand { name: "peak", rating: "flow", amount: 100, load: :shared },
+      Demand { name: "lift", rating: "head", amount: 20 },
+    ],
+    unit_counts: [1, 2, 3],
+    one_unit_may_be_out: true,
+  })
+
+  Console.print(sizing.report(selection))
+}
+```
+```
+Chosen: 3 × P60
+Governing demand: peak, has 120.00 and needs 100.00 (20.00% headroom) with one unit out
+
+Demand  Rating and corrections  Corrected  Capacity  Required  Spare  Headroom
+peak    60                          60.00    120.00    100.00  20.00    20.00%
+lift    32                          32.00     32.00     20.00  12.00    60.00%
+
+Ruled out  By    Because
+2 × P40    peak  has 40.00 and needs 100.00 (-60.00% headroom) with one unit out
+2 × P60    peak  has 60.00 and needs 100.00 (-40.00% headroom) with one unit out
+3 × P40    peak  has 80.00 and needs 100.00 (-20.00% headroom) with one unit out
+```
+- An option is still all the units that you install. Its name, `trial.units`, its place in the order,
+  `unit_counts` and `max_units` all go by that number.
+- Its checks are for one unit fewer, and `trial.has_one_unit_out` says so. The units that are left
+  carry the load, and are what a table counts. A reason that gives those figures ends in "with one
+  unit out".
+- A single unit isn't allowed or listed, so give `unit_counts` too. If no option is allowed, for
+  whatever reason, the report is "No option is allowed: one unit may be out, and no size is allowed a
+  count above 1." It goes by `selection.one_unit_may_be_out`, which repeats what you asked for.
+
+**An option still has to do with all its units running,** as they do from day to day. One more unit
+can take a total over a limit that `:adds_up`, crowd the others, or lie outside a table, so a table
+that counts units needs rows for both counts. An option that fails only that way is ruled out with
+the figures for all its units. Its `has_one_unit_out` is false, and its reason has no such ending.
+The chosen option's figures are always for one unit out, so it may have less headroom when all run.
+
 ## What's proved
 `select`, `report` and `trial_report` always end, and never overflow or panic, unless memory or the
 stack runs out. The only recursion is in the `big` library's arithmetic on very long numbers.
 
 Of every answer from `select`, where a limit counts as a demand:
 - The chosen option is an allowed one, and meets every demand with its margin, in exact arithmetic.
+- If one unit may be out, the chosen option has at least two, and meets every demand both with one
+  out and with all running. Only such an option counts as adequate. A trial's checks are then for one
+  unit fewer, unless it fails only with all running, and `has_one_unit_out` rightly says which.
 - No allowed option that comes before it is adequate. If nothing is chosen, none is adequate.
 - An option meets a limit exactly when it can be rated, and comes to at most the amount by the rule
   above. No margin lets its combined figure be over the amount. `as_demand` keeps every setting.
 - A size is never chosen unless each table that corrects a demanded rating has a row that applies,
   and no row in doubt. The lowest factor of the rows that apply is the one that's used, or for a
   limit the highest.
-- No `:units` or `:units_plus` column reads fewer units than the chosen option has.
+- No `:units` or `:units_plus` column reads fewer of the chosen option's units than are running.
 - Each column reads the value that it names, to the last digit. A range includes just the ends that
   it says, and a name or a label matches only if it's exactly the same.
 - The rejected options are exactly the allowed ones before the chosen one, in order and once each.
@@ -221,7 +273,7 @@ Of the figures that people read:
 ### What's only tested
 The proofs about figures in reports stop at one row or one reason. These are only tested:
 - How a report is put together: which options, demands and reasons it shows, that it passes on your
-  `places`, and its wording and layout.
+  `places`, and its wording and layout, including which reasons end in "with one unit out".
 - The text of a report's "Rating and corrections" column, and of the headroom in a reason.
 - The text of what a table was asked, as in `ambient = 65`, and of a `BadRequest`.
 - That no name or label can add a line to a report or a refusal, or control a terminal.
@@ -233,8 +285,9 @@ The tests compare every figure, reason and report with a plain model's, on over 
 requests, half of them drawn with limits. Half of each kind have small whole numbers, which often
 tie. The rest have negative, six-place and huge numbers, names and labels that are nearly the same,
 and demands within a millionth of a capacity. One with a negative count or an unknown size has to be
-refused, and is then mended and compared. A script runs 20,000 options against plain demands and
-against limits, a request with 2,000 tables, and one whose table names 100,000 sizes.
+refused, and is then mended and compared. Another 7,500 requests let one unit be out. A script runs
+20,000 options against plain demands, against limits and with one unit out, a request with 2,000
+tables, and one whose table names 100,000 sizes.
 
 An `Amount` or a `Units` that you convert from a plain number is checked at run time. `Amount(n)`
 and `Units(n)` panic if it's out of range, where `.of(n)` returns none.

@@ -74,3 +74,30 @@ test "the example of a limit prints what README.md shows" {
 
     """
 }
+
+test "the example of one unit out prints what README.md shows" {
+  selection = sizing.select(Request {
+    catalog: [pump("P40", 40, 18), pump("P60", 60, 32)],
+    demands: [
+      Demand { name: "peak", rating: "flow", amount: 100, load: :shared },
+      Demand { name: "lift", rating: "head", amount: 20 },
+    ],
+    unit_counts: [1, 2, 3],
+    one_unit_may_be_out: true,
+  })
+
+  expect sizing.report(selection) == """
+    Chosen: 3 × P60
+    Governing demand: peak, has 120.00 and needs 100.00 (20.00% headroom) with one unit out
+
+    Demand  Rating and corrections  Corrected  Capacity  Required  Spare  Headroom
+    peak    60                          60.00    120.00    100.00  20.00    20.00%
+    lift    32                          32.00     32.00     20.00  12.00    60.00%
+
+    Ruled out  By    Because
+    2 × P40    peak  has 40.00 and needs 100.00 (-60.00% headroom) with one unit out
+    2 × P60    peak  has 60.00 and needs 100.00 (-40.00% headroom) with one unit out
+    3 × P40    peak  has 80.00 and needs 100.00 (-20.00% headroom) with one unit out
+
+    """
+}
