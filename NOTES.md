@@ -9,7 +9,7 @@
 ## Rules that must always hold
 A limit is a kind of demand, so a rule about demands covers limits too.
 1. What I'm given meets every one of my demands, and stays within every limit, with their margins,
-   in exact arithmetic, with all its units running.
+   in exact arithmetic.
 2. I'm given the first allowed option that's adequate, and am told that there's none only if none
    is. No size is accepted or passed over because of how another size did.
 3. A size is never chosen if my conditions lie outside a table that corrects a rating I need or
