@@ -232,43 +232,51 @@ The chosen option's figures are always for one unit out, so it may have less hea
 `select`, `report` and `trial_report` always end, and never overflow or panic, unless memory or the
 stack runs out. The only recursion is in the `big` library's arithmetic on very long numbers.
 
-Of every answer from `select`, where a limit counts as a demand:
+The rules below hold for the request as you typed it. They can't tell that a label is
+[misspelled](#what-you-supply), or that the catalog is out of order. A limit counts as a demand.
+
+Of the choice:
 - The chosen option is an allowed one, and meets every demand with its margin, in exact arithmetic.
-- If one unit may be out, the chosen option has at least two, and meets every demand both with one
-  out and with all running. Only such an option counts as adequate. A trial's checks are then for one
-  unit fewer, unless it fails only with all running, and `has_one_unit_out` rightly says which.
-- No allowed option that comes before it is adequate. If nothing is chosen, none is adequate.
-- An option meets a limit exactly when it can be rated, and comes to at most the amount by the rule
-  above. No margin lets its combined figure be over the amount. `as_demand` keeps every setting.
-- A size is never chosen unless each table that corrects a demanded rating has a row that applies,
-  and no row in doubt. The lowest factor of the rows that apply is the one that's used, or for a
-  limit the highest.
-- No `:units` or `:units_plus` column reads fewer of the chosen option's units than are running.
-- Each column reads the value that it names, to the last digit. A range includes just the ends that
-  it says, and a name or a label matches only if it's exactly the same.
+- An option meets a limit exactly when it isn't disqualified, and [comes to](#upper-limits) at most
+  the amount. A margin can only make a limit stricter. `as_demand` keeps every setting.
+- If one unit may be out, "adequate" means that an option has at least two units, and meets every
+  demand both with one out and with all running.
+- No allowed option before the chosen one is adequate. If nothing is chosen, none is adequate.
 - The rejected options are exactly the allowed ones before the chosen one, in order and once each.
-  The governing demand of each is one that it doesn't meet.
-- Each check lists the catalog's own rating, any multiplier, and the name and factor of every table
-  that corrects it, in order. They multiply out to its corrected rating. Its capacity, requirement
-  and headroom are exact. It has a `limit`, which is the amount, exactly when its demand is one.
-- A disqualified check names the missing rating, or else the first table that gave no factor, and
-  says rightly whether the size was outside that table or a value couldn't be used.
-- The governing demand is the first that disqualified the size, or else the first with the least
-  headroom. A demand of zero counts as having the most, and so does a limit where the option comes
-  to zero.
+  Each really fails its governing demand.
 - `select` fails exactly when the request has one of the mistakes in `BadRequest`, and the one that
   it names is really there. With an empty catalog, no rating or size counts as unknown.
 
+Of the tables that correct a demanded rating:
+- A size is chosen only if each has a row that applies, and no row that might apply but for a value
+  that's missing or of the wrong kind.
+- Of the rows that apply, the lowest factor is used, or for a limit the highest.
+- Each column reads the value that it names, to the last digit. A range includes just the ends that
+  it says, and a name or a label matches only if it's exactly the same.
+- No table counts fewer of the chosen option's units than are running.
+
+Of each trial's checks:
+- A check that isn't disqualified lists the catalog's rating, any multiplier, and the name and factor
+  of each table that corrects it, in order. They multiply out to its corrected rating. Its capacity,
+  requirement and headroom are exact.
+- A disqualified check names the missing rating, or else the first table that gave no factor. It says
+  rightly whether the size was outside that table, or a value couldn't be used.
+- A check has a `limit` exactly when its demand is one, and that's the amount.
+- The governing demand is the first that disqualified the size, or else the first with the least
+  headroom. A demand of zero counts as having the most, as does a limit where the option comes to zero.
+- If one unit may be out, the checks are for one unit fewer, unless the option fails only with all
+  running. `has_one_unit_out` rightly says which. **So the chosen option's headroom and governing
+  demand hold only with one unit out.** With all running it meets every demand, but perhaps with
+  nothing to spare: three 300 W servers show 50% headroom under a 900 W limit.
+
 Of the figures that people read:
-- `Figures` rounds what's required and a limit's corrected figure up, and the rest down, by less
-  than one step, to the places that were asked for. Any shortfall, or excess over a limit, shows in
-  them, however small. Each prints as its exact value.
-- The same rounding holds for the text of each figure in a report's row for a demand, even a
-  disqualified one, and for the two figures in "has … and needs …" or "comes to … and is limited
-  to …", at the places that they show.
-- In all of those, the capacity reads as at least what's required exactly when the demand is met, so
-  a limit reads as kept exactly when it is. Places are added only to a demand that's met, and no
-  more than that takes. A row's headroom gets none.
+- `Figures` rounds what's required and a limit's corrected figure up, and the rest down, to the places
+  that you ask for. A shortfall, or an excess over a limit, shows however small it is. Each figure
+  prints just as it was rounded.
+- A report rounds the same way in each demand's row, even a disqualified one, and in the two figures
+  of "has … and needs …" or "comes to … and is limited to …".
+- There, a demand reads as met exactly when it is. Places are added only where a demand that's met
+  would look short, and no more than that takes. A row's headroom gets none.
 
 ### What's only tested
 The proofs about figures in reports stop at one row or one reason. These are only tested:
@@ -287,7 +295,8 @@ tie. The rest have negative, six-place and huge numbers, names and labels that a
 and demands within a millionth of a capacity. One with a negative count or an unknown size has to be
 refused, and is then mended and compared. Another 7,500 requests let one unit be out. A script runs
 20,000 options against plain demands, against limits and with one unit out, a request with 2,000
-tables, and one whose table names 100,000 sizes.
+tables, and one whose table names 100,000 sizes. That last one is answered by its first size. Each
+option that's tried reads the whole table, so trying all 100,000 takes about 20 seconds.
 
 An `Amount` or a `Units` that you convert from a plain number is checked at run time. `Amount(n)`
 and `Units(n)` panic if it's out of range, where `.of(n)` returns none.
