@@ -283,3 +283,80 @@ test "a reason whose figures are for all the units doesn't say that one is out" 
 
     """)
 }
+
+// Three of S do the work with one out, and draw 900 when they all run.
+fn rack(most_power: Amount, unit_counts: List<sizing.Units> = [3]) -> Request {
+  power = Limit { name: "power", rating: "w", amount: most_power, in_parallel: :adds_up }
+  Request {
+    catalog: [size_of("S", [("cpu", 8), ("w", 300)])],
+    demands: [Demand { name: "work", rating: "cpu", amount: 14, load: :shared }, power.as_demand()],
+    unit_counts,
+    one_unit_may_be_out: true,
+  }
+}
+
+fn three_fans(air: Amount, factors: List<Amount>) -> Request {
+  Request { ..fans(air, factors), unit_counts: [3] }
+}
+
+// Returns a demand's row in a report, with single spaces between its columns.
+fn row_in(report: Str, demand: Str) -> Text {
+  row = report.lines().first_where(line => line.starts_with("{demand} ")) else panic("it has a row")
+  row.words().list().join(" ")
+}
+
+test "a limit shows the headroom that's left when all the units run" {
+  report = report_on(rack(900))
+  expect report.lines()[..2] == [
+    "Chosen: 3 × S",
+    "Governing demand: power, comes to 900.00 and is limited to 900.00 (0.00% headroom) with all units running",
+  ]
+  expect row_in(report, "work") == "work 8 8.00 16.00 14.00 2.00 14.28%"
+  expect row_in(report, "power") == "power limit: 300 300.00 900.00 900.00 0.00 0.00%"
+}
+
+test "each demand gets its own worse figures, whichever governs" {
+  report = report_on(rack(1200))
+  expect report.contains("work, has 16.00 and needs 14.00 (14.28% headroom) with one unit out\n")
+  expect row_in(report, "power") == "power limit: 300 300.00 1200.00 900.00 300.00 33.33%"
+}
+
+test "an option that's ruled out gets the worse figures too" {
+  expect report_on(rack(500, [2, 3])) == """
+    No option is adequate.
+
+    Ruled out  By     Because
+    2 × S      work   has 8.00 and needs 14.00 (-42.86% headroom) with one unit out
+    3 × S      power  comes to 900.00 and is limited to 500.00 (-44.45% headroom) with all units running
+
+    """
+
+  expect report_on(rack(300, [2, 3])).lines()[3]
+    == "2 × S      power  comes to 600.00 and is limited to 300.00 (-50.00% headroom) with all units running"
+}
+
+test "an exact tie goes to one unit out, and any more crowding to all running" {
+  tie = report_on(three_fans(150, [1, 0.9, 0.6]))
+  expect tie.contains("vent, has 180.00 and needs 150.00 (20.00% headroom) with one unit out\n")
+  expect row_in(tie, "vent") == "vent 100 × 0.9 (duct) 90.00 180.00 150.00 30.00 20.00%"
+
+  crowded = report_on(three_fans(150, [1, 0.9, 0.55]))
+  expect crowded.contains("has 165.00 and needs 150.00 (10.00% headroom) with all units running\n")
+  expect row_in(crowded, "vent") == "vent 100 × 0.55 (duct) 55.00 165.00 150.00 15.00 10.00%"
+
+  expect report_on(three_fans(150, [1, 0.9, 0.599999]))
+    .contains("has 179.99 and needs 150.00 (19.99% headroom) with all units running\n")
+}
+
+test "being disqualified when all the units run is worse than any figures with one out" {
+  expect report_on(three_fans(each<Amount>(150, 200), [1, 0.9]))
+    .ends_with("3 × F      vent  outside table \"duct\" (units = 3)\n")
+}
+
+test "what's spare decides, even where the headroom is the same both ways" {
+  expect report_on(three_fans(0, [1, 0.9, 0.55]))
+    .contains("vent, has 165.00 and needs 0.00 with all units running\n")
+  expect report_on(rack(0)).ends_with(
+    "comes to 900.00 and is limited to 0.00 (-100.00% headroom) with all units running\n"
+  )
+}
