@@ -366,6 +366,13 @@ pub fn Check.spare(self) -> Exact? {
   rating.capacity.minus(@required)
 }
 
+// Whether this check has less to spare than another. A disqualification has the least.
+internal spec fn Check.spares_less(self, other: Check) -> Bool {
+  others = other.spare() else return false
+  own = @spare() else return true
+  own.is_below(others)
+}
+
 // Returns what's spare as a percentage of what's required, so it's on top of the margin. Returns
 // none if the size was disqualified, or if nothing is required.
 pub fn Check.headroom_percent(self) -> Exact? {

@@ -68,6 +68,19 @@ spec fn is_true_report(request: Request, trial: Trial) -> Bool {
     and has_true_figures(request, trial)
 }
 
+// Whether a trial shows no more room than its option has, with all running or with one unit out.
+spec fn holds_either_way(request: Request, trial: Trial) -> Bool {
+  all = option_of(trial)
+  all.is_allowed(request)
+    and all.units > 1
+    and trial.is_no_better_than(request.demands, request.tables, situation_of(request, all))
+    and trial.is_no_better_than(
+      request.demands,
+      request.tables,
+      situation_of(request, all.less_one_unit()),
+    )
+}
+
 // Whether an option is allowed, and meets every demand, even with one unit out if one may be.
 spec fn suffices(request: Request, option: Option) -> Bool {
   option.is_allowed(request)
@@ -134,6 +147,12 @@ pub fn first_adequate(request: Request) -> Selection fails BadRequest {
         meets_demands(request, Option { position: chosen.position, units: running })
       }
     }
+  }
+
+  // Nor is any option, chosen or not, shown with room that it lacks either way.
+  claim if succeeds and request.one_unit_may_be_out {
+    (if result.chosen is some(chosen) { holds_either_way(request, chosen) })
+      and every trial in result.rejected { holds_either_way(request, trial) }
   }
 
   // The rejected options are exactly those that would have been preferred, each with its reason.

@@ -72,6 +72,20 @@ internal spec fn Trial.is_right(
       or every demand in demands { demand.is_met(tables, situation) })
 }
 
+// Whether, in this situation, each demand has at least as much to spare as the trial shows, and at
+// least the headroom that it shows for the governing one.
+internal spec fn Trial.is_no_better_than(
+  self,
+  demands: [Demand],
+  tables: [Table],
+  situation: Situation,
+) -> Bool {
+  @checks.size == demands.size and every at, demand in demands {
+    actual = demand.check(tables, situation)
+    not actual.spares_less(@checks[at]) and not is_tighter(actual, @checks[@governing_at])
+  }
+}
+
 // The situation counts just the units that run, so not one that's out.
 internal fn Trial.run(
   demands: [Demand],
