@@ -1,10 +1,7 @@
 # Notes
 
 ## Open questions about the spec
-- Should an option be chosen if it does with one unit out, but not with all its units running? The
-  ticket works everything out for one unit fewer, but all the units run from day to day. Then they
-  can go over a limit that adds up, be crowded below a demand, or lie outside a table. Choosing that
-  option would break rule 1 or 3, so it's ruled out. To lift that, those two rules have to change.
+None.
 
 ## Rules that must always hold
 A limit is a kind of demand, so a rule about demands covers limits too.
@@ -22,6 +19,8 @@ A limit is a kind of demand, so a rule about demands covers limits too.
    So a limit reads as kept exactly when it is.
 9. If I say that one unit may be out, what I'm given can lose a unit and still meet my demands, with
    their margins, in exact arithmetic.
+10. If one unit may be out, no demand is shown with more to spare than it has, either with one out
+    or with all running, and none has less headroom either way than the governing one.
 
 ## Other rules
 - The catalog's order says which size is smaller. It's never sorted.
@@ -50,8 +49,8 @@ A limit is a kind of demand, so a rule about demands covers limits too.
   out invisible direction marks. The fields of a `Selection` or a `BadRequest` keep what was given.
 - If one unit may be out, an option is still all the units that are installed, for its name, its
   place in the order, the unit counts and `max_units`. A single unit isn't allowed, or listed.
-- Its figures, and so its governing demand, are then those for one unit fewer, which is also what a
-  table counts. The exception is an option that fails only with all its units running. It's ruled
-  out with the figures for all of them, and its reason doesn't end in " with one unit out".
+- It's ruled out if it fails either with one unit out or with all running. Each demand gets the
+  figures for whichever leaves it less to spare, and a table counts the units that run. Being
+  disqualified counts as the least. A tie goes to one unit out, even between two disqualifications.
 - If one unit may be out and no option is allowed, the report's one line blames that, even for an
   empty catalog. An empty list of unit counts is still refused.

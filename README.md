@@ -215,18 +215,21 @@ Ruled out  By    Because
 ```
 - An option is still all the units that you install. Its name, `trial.units`, its place in the order,
   `unit_counts` and `max_units` all go by that number.
-- Its checks are for one unit fewer, and `trial.has_one_unit_out` says so. The units that are left
-  carry the load, and are what a table counts. A reason that gives those figures ends in "with one
-  unit out".
+- Each demand is worked out with one unit out and with all running. The units that run carry the
+  load, and are what a table counts.
+- Its check is for **whichever leaves it less to spare**, and `check.has_one_unit_out` says which.
+  Being disqualified counts as the least, and an exact tie goes to one unit out.
+- The governing demand is picked from those checks, and `trial.has_one_unit_out` goes by it. A reason
+  that gives figures ends in "with one unit out" or "with all units running".
 - A single unit isn't allowed or listed, so give `unit_counts` too. If no option is allowed, for
   whatever reason, the report is "No option is allowed: one unit may be out, and no size is allowed a
-  count above 1." It goes by `selection.one_unit_may_be_out`, which repeats what you asked for.
+  count above 1."
+- `selection.one_unit_may_be_out` and `trial.one_unit_may_be_out` repeat what you asked for.
 
 **An option still has to do with all its units running,** as they do from day to day. One more unit
 can take a total over a limit that `:adds_up`, crowd the others, or lie outside a table, so a table
-that counts units needs rows for both counts. An option that fails only that way is ruled out with
-the figures for all its units. Its `has_one_unit_out` is false, and its reason has no such ending.
-The chosen option's figures are always for one unit out, so it may have less headroom when all run.
+that counts units needs rows for both counts. Three 300 W servers under a 900 W limit are adequate,
+but show no headroom.
 
 ## What's proved
 `select`, `report` and `trial_report` always end, and never overflow or panic, unless memory or the
@@ -264,10 +267,10 @@ Of each trial's checks:
 - A check has a `limit` exactly when its demand is one, and that's the amount.
 - The governing demand is the first that disqualified the size, or else the first with the least
   headroom. A demand of zero counts as having the most, as does a limit where the option comes to zero.
-- If one unit may be out, the checks are for one unit fewer, unless the option fails only with all
-  running. `has_one_unit_out` rightly says which. **So the chosen option's headroom and governing
-  demand hold only with one unit out.** With all running it meets every demand, but perhaps with
-  nothing to spare: three 300 W servers show 50% headroom under a 900 W limit.
+- If one unit may be out, each check is for whichever leaves its demand less to spare, with a tie
+  going to one unit out. `has_one_unit_out` rightly says which, and a trial's is its governing check's.
+- So no demand has less to spare than its check shows, either with one out or with all running, and
+  none has less headroom either way than the governing one. That holds for rejected options too.
 
 Of the figures that people read:
 - `Figures` rounds what's required and a limit's corrected figure up, and the rest down, to the places
@@ -281,7 +284,7 @@ Of the figures that people read:
 ### What's only tested
 The proofs about figures in reports stop at one row or one reason. These are only tested:
 - How a report is put together: which options, demands and reasons it shows, that it passes on your
-  `places`, and its wording and layout, including which reasons end in "with one unit out".
+  `places`, and its wording and layout, including how each reason ends.
 - The text of a report's "Rating and corrections" column, and of the headroom in a reason.
 - The text of what a table was asked, as in `ambient = 65`, and of a `BadRequest`.
 - That no name or label can add a line to a report or a refusal, or control a terminal.

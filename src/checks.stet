@@ -66,6 +66,8 @@ pub data Check {
   outcome: Outcome,
   // The most that's allowed, or none unless the demand is a limit.
   limit: Amount? = none,
+  // Whether the outcome and figures are for one unit fewer than are installed.
+  has_one_unit_out: Bool = false,
 }
 
 pub type Outcome = rated(Rating) | disqualified(Fault)
@@ -100,6 +102,10 @@ spec fn is_exactly(number: Exact, fraction: Fraction) -> Bool {
   number.top() == fraction.top and number.bottom() == fraction.bottom
 }
 
+spec fn fraction_of(number: Exact) -> Fraction {
+  Fraction { top: number.top(), bottom: number.bottom() }
+}
+
 // Whether the size has the rating, and the situation is inside every table that corrects it.
 internal spec fn can_be_rated(rating: Str, tables: [Table], situation: Situation) -> Bool {
   situation.size.ratings.has(rating) and every table in tables {
@@ -120,6 +126,8 @@ spec fn Demand.multiplied(self, rating: Int) -> Fraction {
 
 // The size's rating, times any multiplier, and the factor of every table that corrects it.
 spec fn Demand.corrected(self, tables: [Table], situation: Situation) -> Fraction {
+  claim result.bottom > 0
+
   last = tables.last() else return @multiplied(situation.size.ratings.get(@rating)?.units else 0)
   before = @corrected(tables[..tables.size - 1], situation)
   if not last.corrects.has(@rating) { return before }
@@ -185,6 +193,57 @@ internal spec fn Demand.is_met(self, tables: [Table], situation: Situation) -> B
     }
 }
 
+// What a demand has to spare, and its headroom if anything is required. Where a size is
+// disqualified, there's no Room, which is less than any.
+internal spec data Room { spare: Fraction, headroom: Fraction? }
+
+spec fn room_between(has: Fraction, needs: Fraction) -> Room {
+  opaque
+
+  spare = Fraction {
+    top: has.top * needs.bottom - needs.top * has.bottom,
+    bottom: has.bottom * needs.bottom,
+  }
+
+  percent = Fraction { top: 100 * spare.top * needs.bottom, bottom: spare.bottom * needs.top }
+  Room { spare, headroom: if needs.top > 0 { percent } else { none } }
+}
+
+// The room that a demand really has.
+internal spec fn Demand.room(self, tables: [Table], situation: Situation) -> Room? {
+  opaque
+
+  claim if result is some(room) and room.headroom is some(percent) { percent.bottom > 0 }
+
+  if not can_be_rated(@rating, tables, situation) { return none }
+  room_between(@capacity(tables, situation), @required(tables, situation))
+}
+
+// The room that a check shows.
+internal spec fn Check.room(self) -> Room? {
+  :rated(rating) = @outcome else return none
+  room_between(fraction_of(rating.capacity), fraction_of(@required))
+}
+
+internal spec fn has_less_spare(room: Room?, other: Room?) -> Bool {
+  opaque
+
+  others = other else return false
+  own = room else return true
+  not is_at_most(others.spare, own.spare)
+}
+
+// Where nothing is required, there's the most headroom.
+internal spec fn has_less_headroom(room: Room?, other: Room?) -> Bool {
+  opaque
+
+  others = other else return false
+  own = room else return true
+  percent = own.headroom else return false
+  other_percent = others.headroom else return true
+  not is_at_most(other_percent, percent)
+}
+
 // Whether the corrections name just the tables that correct the demand's rating, in order, with the
 // factor that each one gives.
 spec fn lists_factors(
@@ -248,10 +307,18 @@ internal spec fn Check.is_right(
     }
 }
 
-internal fn Demand.check(self, tables: [Table], situation: Situation) -> Check {
+// The situation counts just the units that run, so not one that's out.
+internal fn Demand.check(
+  self,
+  tables: [Table],
+  situation: Situation,
+  has_one_unit_out: Bool = false,
+) -> Check {
+  claim result.has_one_unit_out == has_one_unit_out
   claim result.is_right(self, tables, situation) and result.has_a_decimal_side()
   claim result.passes() == @is_met(tables, situation)
   claim if result.outcome is :rated(_) and result.required.top() <= 0 { result.passes() }
+  claim result.room() == @room(tables, situation)
 
   // Whatever the margin, units that pass never really go over a limit: not one alone, unless they
   // divide its figure, and not their total, if it adds up.
@@ -266,7 +333,7 @@ internal fn Demand.check(self, tables: [Table], situation: Situation) -> Check {
   outcome = @rate(tables, situation)
   terms = @limit else {
     required = Exact.of(@amount).plus_percent(@margin_percent)
-    return Check { demand: @name, required, outcome }
+    return Check { demand: @name, required, outcome, has_one_unit_out }
   }
 
   comes_to = match outcome {
@@ -275,7 +342,43 @@ internal fn Demand.check(self, tables: [Table], situation: Situation) -> Check {
     :disqualified(_) => Exact.of_int(0)
   }
 
-  Check { demand: @name, required: comes_to, outcome, limit: @amount }
+  Check { demand: @name, required: comes_to, outcome, limit: @amount, has_one_unit_out }
+}
+
+// Whether a check is right for whichever leaves less to spare, one unit out or all running, and
+// says which that is. A tie goes to one unit out.
+internal spec fn Check.is_the_worse(self, demand: Demand, tables: [Table], all: Situation) -> Bool {
+  all.units > 1
+    and @has_one_unit_out
+      == not has_less_spare(demand.room(tables, all), demand.room(tables, all.less_one_unit()))
+    and if @has_one_unit_out {
+      @is_right(demand, tables, all.less_one_unit())
+    } else {
+      @is_right(demand, tables, all)
+    }
+}
+
+// From day to day every unit runs, and one more can do harm. It can take a total over its limit,
+// crowd the others, or put them outside a table.
+internal fn Demand.check_both_ways(self, tables: [Table], all: Situation) -> Check {
+  require all.units > 1
+  proved require every table in tables { table.has_whole_rows() }
+  claim never panics except ["deep recursion"]
+  claim result.is_the_worse(self, tables, all) and result.has_a_decimal_side()
+  claim result.passes() == (@is_met(tables, all) and @is_met(tables, all.less_one_unit()))
+  claim every room in [@room(tables, all), @room(tables, all.less_one_unit())] {
+    not has_less_spare(room, result.room()) and not has_less_headroom(room, result.room())
+  }
+
+  one_out = @check(tables, all.less_one_unit(), has_one_unit_out: true)
+  all_running = @check(tables, all)
+  if all_running.spares_less(one_out) {
+    proof spare_decides(all_running, one_out)
+    all_running
+  } else {
+    proof spare_decides(one_out, all_running)
+    one_out
+  }
 }
 
 fn InParallel.combine(self, one: Exact, units: Units) -> Exact {
@@ -355,6 +458,7 @@ pub fn Check.comes_to(self) -> Exact? {
 // Returns the capacity minus what's required, which is negative if the check fails. Returns none if
 // the size was disqualified.
 pub fn Check.spare(self) -> Exact? {
+  claim if result is some(spare) { @room()?.spare == fraction_of(spare) }
   claim (result is not none) == (@outcome is :rated(_))
   claim if result is some(spare) and @outcome is :rated(rating) {
     spare.bottom() == rating.capacity.bottom() * @required.bottom()
@@ -366,11 +470,14 @@ pub fn Check.spare(self) -> Exact? {
   rating.capacity.minus(@required)
 }
 
-// Whether this check has less to spare than another. A disqualification has the least.
-internal spec fn Check.spares_less(self, other: Check) -> Bool {
+// A disqualification has the least to spare. Headroom couldn't stand in for what's spare, since a
+// demand of zero has none, and any excess over a limit of zero is -100%.
+fn Check.spares_less(self, other: Check) -> Bool {
+  claim result == has_less_spare(@room(), other.room())
+
   others = other.spare() else return false
   own = @spare() else return true
-  own.is_below(others)
+  own.compare(others) < 0
 }
 
 // Returns what's spare as a percentage of what's required, so it's on top of the margin. Returns
@@ -380,6 +487,11 @@ pub fn Check.headroom_percent(self) -> Exact? {
   claim terminates
   claim (result is not none) == (@outcome is :rated(_) and @required.top() > 0)
   claim if result is some(headroom) { (headroom.top() >= 0) == @passes() }
+  claim if result is some(headroom) {
+    @room()?.headroom == fraction_of(headroom)
+  } else {
+    @room()?.headroom is none
+  }
 
   // That is, headroom = 100 * (capacity / required - 1).
   claim if result is some(headroom) and @outcome is :rated(rating) {
@@ -388,4 +500,59 @@ pub fn Check.headroom_percent(self) -> Exact? {
   }
 
   (try @spare()).percent_of(@required)
+}
+
+// Of two checks of one demand, the one that has no more to spare passes only if the other does, and
+// has no more headroom.
+proof fn spare_decides(low: Check, high: Check) {
+  require if low.outcome is :rated(own) and high.outcome is :rated(others) {
+    fraction_of(low.required) == fraction_of(high.required)
+      or (fraction_of(own.capacity) == fraction_of(others.capacity) and own.capacity.top() >= 0)
+  }
+
+  require not has_less_spare(high.room(), low.room())
+  claim if low.passes() { high.passes() }
+  claim not has_less_headroom(high.room(), low.room())
+
+  :rated(own) = low.outcome else return
+  :rated(others) = high.outcome else return
+  headroom_follows_spare(
+    fraction_of(own.capacity),
+    fraction_of(low.required),
+    fraction_of(others.capacity),
+    fraction_of(high.required),
+  )
+}
+
+proof fn headroom_follows_spare(
+  has: Fraction,
+  needs: Fraction,
+  other_has: Fraction,
+  other_needs: Fraction,
+) {
+  spec low = room_between(has, needs)
+  spec high = room_between(other_has, other_needs)
+
+  require has.bottom > 0, needs.bottom > 0, other_has.bottom > 0, other_needs.bottom > 0
+  require needs == other_needs or (has == other_has and has.top >= 0)
+  require not has_less_spare(high, low)
+
+  claim if is_at_most(needs, has) { is_at_most(other_needs, other_has) }
+  claim not has_less_headroom(high, low)
+
+  scaling_keeps_order(0, low.spare.top, high.spare.bottom)
+  scaling_keeps_order(0, high.spare.top, low.spare.bottom)
+  if other_needs.top <= 0 { return }
+  if needs == other_needs {
+    mul_monotonic(
+      low.spare.top * high.spare.bottom,
+      high.spare.top * low.spare.bottom,
+      100 * needs.bottom * needs.top,
+    )
+  } else {
+    less = other_needs.top * needs.bottom
+    more = needs.top * other_needs.bottom
+    scaling_keeps_order(less, more, has.bottom * has.bottom)
+    mul_monotonic(less, more, 100 * has.top * has.bottom * needs.bottom * other_needs.bottom)
+  }
 }

@@ -21,13 +21,8 @@ internal spec fn Option.comes_before(self, other: Option, prefer: Preference) ->
   }
 }
 
-// Returns what's left of this option when one of its units is out.
-internal fn Option.less_one_unit(self) -> Option {
-  require @units > 1
-
-  // The search's claims call this too, so they'd share a slip in it.
-  claim result.position == @position and result.units + 1 == @units
-
+// What's left of this option when one of its units is out.
+internal spec fn Option.less_one_unit(self) -> Option {
   Option { position: @position, units: @units - 1 }
 }
 

@@ -137,11 +137,8 @@ fn row_of(check: Check, places: Places) -> List<Text> {
 // A disqualification gives no figures, so it doesn't say how many units they're for.
 fn governing_reason(trial: Trial, places: Places) -> Text {
   text = reason(trial.governing(), places)
-  if trial.has_one_unit_out and trial.governing().outcome is :rated(_) {
-    "{text} with one unit out"
-  } else {
-    text
-  }
+  if not trial.one_unit_may_be_out or trial.governing().outcome is :disqualified(_) { return text }
+  if trial.has_one_unit_out { "{text} with one unit out" } else { "{text} with all units running" }
 }
 
 fn reason(check: Check, places: Places) -> Text {

@@ -42,29 +42,22 @@ spec fn can_lose_a_unit(request: Request, option: Option) -> Bool {
   option.units > 1 and meets_demands(request, option.less_one_unit())
 }
 
-// Whether an option's figures are to be for one unit out. If one may be, the only exception is an
-// option that fails just when they all run.
-spec fn shows_one_out(request: Request, option: Option) -> Bool {
-  request.one_unit_may_be_out
-    and (meets_demands(request, option) or not can_lose_a_unit(request, option))
-}
-
-// The units that a trial says its checks are for.
+// The units that a trial says its governing check is for.
 spec fn running_in(trial: Trial) -> Option {
   if trial.has_one_unit_out { option_of(trial).less_one_unit() } else { option_of(trial) }
 }
 
-// Whether its checks are right for those units.
+// Whether its checks are right for its option.
 spec fn has_true_figures(request: Request, trial: Trial) -> Bool {
   opaque
 
-  trial.is_right(request.demands, request.tables, situation_of(request, running_in(trial)))
+  trial.is_right(request.demands, request.tables, situation_of(request, option_of(trial)))
 }
 
 // Whether a trial is of an option that the request allows, and tells the truth about it.
 spec fn is_true_report(request: Request, trial: Trial) -> Bool {
   option_of(trial).is_allowed(request)
-    and trial.has_one_unit_out == shows_one_out(request, option_of(trial))
+    and trial.one_unit_may_be_out == request.one_unit_may_be_out
     and has_true_figures(request, trial)
 }
 
@@ -135,14 +128,14 @@ pub fn first_adequate(request: Request) -> Selection fails BadRequest {
   claim if succeeds and result.chosen is some(chosen) {
     every table in request.tables {
       table.counts_every_unit(situation_of(request, option_of(chosen)))
-        and (not chosen.has_one_unit_out
+        and (not request.one_unit_may_be_out
           or table.counts_every_unit(situation_of(request, option_of(chosen).less_one_unit())))
     }
   }
 
   // If a unit may be out, neither losing it nor having it back leaves any demand unmet.
   claim if succeeds and request.one_unit_may_be_out and result.chosen is some(chosen) {
-    chosen.units >= 2 and chosen.has_one_unit_out and every running: Units {
+    chosen.units >= 2 and every running: Units {
       if chosen.units - 1 <= running <= chosen.units {
         meets_demands(request, Option { position: chosen.position, units: running })
       }
@@ -226,44 +219,20 @@ pub fn first_adequate(request: Request) -> Selection fails BadRequest {
   Selection { chosen: none, rejected, one_unit_may_be_out }
 }
 
-// If a unit may be out, the trial is for one unit fewer, unless that would hide a failure.
 fn try_option(request: Request, option: Option) -> Trial {
   proved require option.is_allowed(request) and request.is_valid()
   claim never panics except ["deep recursion"]
   claim option_of(result) == option and is_true_report(request, result)
   claim result.is_adequate() == suffices(request, option)
+  claim result.is_adequate() or not meets_demands(request, running_in(result))
+  claim if request.one_unit_may_be_out { holds_either_way(request, result) }
 
-  trial = run(request, option, has_one_unit_out: request.one_unit_may_be_out)
-  if not trial.is_adequate() or not trial.has_one_unit_out { return trial }
+  situation = situation_of(request, option)
+  trial = Trial.run(
+    request.demands, request.tables, situation, option.position, request.one_unit_may_be_out,
+  )
 
-  // From day to day every unit runs, and one more can do harm. It can take a total over its limit,
-  // crowd the others, or put them outside a table.
-  all_running = run(request, option, has_one_unit_out: false)
-  if all_running.is_adequate() { trial } else { all_running }
-}
-
-fn run(request: Request, option: Option, has_one_unit_out: Bool) -> Trial {
-  proved require option.position < request.catalog.size and request.is_valid()
-  proved require option.units > 1 or not has_one_unit_out
-  claim never panics except ["deep recursion"]
-  claim option_of(result) == option and result.has_one_unit_out == has_one_unit_out
-  claim has_true_figures(request, result)
-  claim result.is_adequate()
-    == if has_one_unit_out {
-      can_lose_a_unit(request, option)
-    } else {
-      meets_demands(request, option)
-    }
-
-  running = if has_one_unit_out { option.less_one_unit() } else { option }
-  situation = situation_of(request, running)
-  trial = Trial.run(request.demands, request.tables, situation, option.position, has_one_unit_out)
-
-  // The trial names the very units that it was run on.
-  prove trial.is_right(request.demands, request.tables, situation)
-  prove running_in(trial) == running
-  prove identical(situation_of(request, running_in(trial)), situation)
-  prove has_true_figures(request, trial)
-
+  // The trial names the very units that its governing check was run on.
+  prove identical(situation_of(request, running_in(trial)), trial.running(situation))
   trial
 }

@@ -35,6 +35,17 @@ pub data Table { name: Text, corrects: List<Text>, columns: List<Column>, rows: 
 // Everything that a table can depend on.
 internal data Situation { conditions: read Map<Text, Value>, size: read CatalogSize, units: Units }
 
+// Returns the situation of the units that are left when one is out.
+internal fn Situation.less_one_unit(self) -> Situation {
+  require @units > 1
+
+  // Claims call this too, so they'd share a slip in it.
+  claim identical(result.conditions, @conditions) and identical(result.size, @size)
+  claim result.units + 1 == @units
+
+  Situation { ..self, units: @units - 1 }
+}
+
 // The number that a column stands for, in millionths, if it has one.
 spec fn Situation.number_in(self, column: Column) -> Int? {
   match column {
@@ -126,6 +137,11 @@ fn Cell.covers(self, reading: Reading) -> Bool? {
     (:from_below(low, high), :millionths(n)) => low.units <= n < high.units
     else => none
   }
+}
+
+// Whether each row has a cell for each column.
+internal spec fn Table.has_whole_rows(self) -> Bool {
+  every row in @rows { row.cells.size == @columns.size }
 }
 
 // Whether each of a row's cells is known to cover the situation.

@@ -1,7 +1,7 @@
 // Checks every demand against one option, and finds the one that governs.
 
 import ./catalog { Units }
-import ./checks { Check, Demand }
+import ./checks { Check, Demand, Room, has_less_headroom, has_less_spare }
 import ./numbers { Exact }
 import ./tables { Situation, Table }
 
@@ -12,13 +12,17 @@ pub type Trial {
   pub readonly position: Size,
   // All that are installed, including one that's out.
   pub readonly units: Units,
-  // Whether the checks are for one unit fewer than that.
+  // What the request said. If so, each check is for one unit out or for all running, whichever
+  // leaves it less to spare.
+  pub readonly one_unit_may_be_out: Bool,
+  // Whether the governing check is for one unit out.
   pub readonly has_one_unit_out: Bool,
   // One for each demand, in the same order.
   pub readonly checks: List<Check>,
   governing_at: Size,
 }
   claim @governing_at < @checks.size
+  claim @has_one_unit_out == @checks[@governing_at].has_one_unit_out
   claim every check in @checks { check.has_a_decimal_side() }
   // Unless the size was disqualified, no demand has less headroom than the governing one.
   claim every check in @checks {
@@ -57,7 +61,7 @@ pub fn Trial.governing(self) -> read Check {
 
 pub fn Trial.is_adequate(self) -> Bool { @checks.all(check => check.passes()) }
 
-// Whether a trial tells the truth about these demands, in the situation of the units that run.
+// Whether a trial tells the truth about these demands, in the situation of all its units.
 internal spec fn Trial.is_right(
   self,
   demands: [Demand],
@@ -65,11 +69,22 @@ internal spec fn Trial.is_right(
   situation: Situation,
 ) -> Bool {
   @size == situation.size.name
-    and @units == situation.units + (if @has_one_unit_out { 1 } else { 0 })
+    and @units == situation.units
     and @checks.size == demands.size
-    and (every at, demand in demands { @checks[at].is_right(demand, tables, situation) })
-    and (not demands[@governing_at].is_met(tables, situation)
-      or every demand in demands { demand.is_met(tables, situation) })
+    and (every at, demand in demands {
+      if @one_unit_may_be_out {
+        @checks[at].is_the_worse(demand, tables, situation)
+      } else {
+        @checks[at].is_right(demand, tables, situation) and not @checks[at].has_one_unit_out
+      }
+    })
+    and (@checks[@governing_at].passes()
+      or not demands[@governing_at].is_met(tables, @running(situation)))
+}
+
+// The situation of the units that the governing check is for.
+internal spec fn Trial.running(self, all: Situation) -> Situation {
+  if @has_one_unit_out { all.less_one_unit() } else { all }
 }
 
 // Whether, in this situation, each demand has at least as much to spare as the trial shows, and at
@@ -81,38 +96,87 @@ internal spec fn Trial.is_no_better_than(
   situation: Situation,
 ) -> Bool {
   @checks.size == demands.size and every at, demand in demands {
-    actual = demand.check(tables, situation)
-    not actual.spares_less(@checks[at]) and not is_tighter(actual, @checks[@governing_at])
+    room = demand.room(tables, situation)
+    not has_less_spare(room, @checks[at].room())
+      and not has_less_headroom(room, @checks[@governing_at].room())
   }
 }
 
-// The situation counts just the units that run, so not one that's out.
+// The situation counts all the units, including any that may be out.
 internal fn Trial.run(
   demands: [Demand],
   tables: [Table],
   situation: Situation,
   position: Size,
-  has_one_unit_out: Bool = false,
+  one_unit_may_be_out: Bool = false,
 ) -> Trial {
   require not demands.is_empty()
-  claim result.has_one_unit_out == has_one_unit_out
+  require situation.units > 1 or not one_unit_may_be_out
+  proved require every table in tables { table.has_whole_rows() }
+  claim result.one_unit_may_be_out == one_unit_may_be_out
   claim result.is_right(demands, tables, situation) and result.position == position
-  claim result.is_adequate() == every demand in demands { demand.is_met(tables, situation) }
+  claim result.is_adequate() == every demand in demands {
+    demand.is_met(tables, situation)
+      and (not one_unit_may_be_out or demand.is_met(tables, situation.less_one_unit()))
+  }
 
-  checks = demands.map(demand => demand.check(tables, situation))
+  claim result.is_adequate()
+    or any demand in demands { not demand.is_met(tables, result.running(situation)) }
+
+  claim if one_unit_may_be_out {
+    result.is_no_better_than(demands, tables, situation)
+      and result.is_no_better_than(demands, tables, situation.less_one_unit())
+  }
+
+  checks = demands.map(demand => if one_unit_may_be_out {
+    demand.check_both_ways(tables, situation)
+  } else {
+    demand.check(tables, situation)
+  })
+
   slacks = checks.map(check => slack(check))
   governing_at = find_least(slacks)
-  prove every at, check in checks {
-    check.passes() == demands[at].is_met(tables, situation)
-      and check.passes() == slacks[at].is_enough()
-  }
+  prove every at, check in checks { check.passes() == slacks[at].is_enough() }
 
   prove every other in slacks {
     if slacks[governing_at].is_enough() { other.is_enough() }
   }
 
-  units = situation.units + Int(has_one_unit_out)
-  Trial { size: situation.size.name, position, units, has_one_unit_out, checks, governing_at }
+  prove every at, demand in demands {
+    if one_unit_may_be_out {
+      not has_less_headroom(demand.room(tables, situation), checks[governing_at].room())
+        and not has_less_headroom(
+          demand.room(tables, situation.less_one_unit()),
+          checks[governing_at].room(),
+        )
+    }
+  } by {
+    if one_unit_may_be_out {
+      tighter_still(checks[governing_at], checks[at], demand.room(tables, situation))
+      tighter_still(
+        checks[governing_at],
+        checks[at],
+        demand.room(tables, situation.less_one_unit()),
+      )
+    }
+  }
+
+  Trial {
+    size: situation.size.name,
+    position,
+    units: situation.units,
+    one_unit_may_be_out,
+    has_one_unit_out: checks[governing_at].has_one_unit_out,
+    checks,
+    governing_at,
+  }
+}
+
+// What has no less headroom than one of the checks has no less than the governing one.
+proof fn tighter_still(governing: Check, check: Check, room: Room?) {
+  require not slack(check).is_below(slack(governing)), not has_less_headroom(room, check.room())
+  require if room?.headroom is some(percent) { percent.bottom > 0 }
+  claim not has_less_headroom(room, governing.room())
 }
 
 // How much room a check leaves. The cases are in order, from the least to the most.

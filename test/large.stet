@@ -93,7 +93,7 @@ fn try_many_limits() {
 
 fn try_many_with_one_out() {
   // Ten tables divide each rating by 1024. Two units of any size but the last are then over the
-  // limit, though one is within it, so each option has to be worked out both ways.
+  // limit, though one is within it, so each option gets the figures for all running.
   options = 4 * sizes
   power = Limit {
     name: "power",
@@ -112,7 +112,7 @@ fn try_many_with_one_out() {
   })
 
   if selection.chosen is none or selection.rejected.size != options - 1 { panic("wrong option") }
-  if sizing.report(selection).count("with one unit out") != 1 { panic("wrong reasons") }
+  if sizing.report(selection).count("with all units running") != options { panic("wrong reasons") }
 }
 
 fn main() {

@@ -153,6 +153,7 @@ data Finding {
   basis: Basis,
   figures: List<Text>,
   widened: List<Text>? = none,
+  has_one_unit_out: Bool = false,
 }
 
 fn Finding.reported(self) -> List<Text> { @widened else @figures }
@@ -265,40 +266,56 @@ data Verdict {
   size: Text,
   position: Int,
   units: Int,
-  has_one_unit_out: Bool = false,
+  one_unit_may_be_out: Bool,
+  has_one_unit_out: Bool,
   is_adequate: Bool,
   findings: List<Finding>,
   governing: Finding,
+}
+
+fn finding_with(
+  demand: Demand,
+  request: Request,
+  size: CatalogSize,
+  units: Int,
+  places: Places,
+) -> (Finding, Fraction?) {
+  if demand.limit is none { return finding_on(demand, request, size, units, places) }
+  finding_on_limit(demand, request, size, units, places)
+}
+
+// The amount and the margin are the same both ways, so a demand has less to spare where it has
+// less, and a limit where the option comes to more.
+fn is_worse_with_all(demand: Demand, request: Request, size: CatalogSize, units: Int) -> Bool {
+  rest = working(demand, request, size, units - 1) catch _ { return false }
+  all = working(demand, request, size, units) catch _ { return true }
+  if demand.limit is none { all.has.is_below(rest.has) } else { rest.has.is_below(all.has) }
 }
 
 fn verdict_on(request: Request, position: Size, units: Int, places: Places) -> Verdict {
   size = request.catalog[position]
   var findings = List<Finding>(), governing_at = 0, least: Fraction? = none
   for at, demand in request.demands {
-    (finding, multiple) = if demand.limit is none {
-      finding_on(demand, request, size, units, places)
-    } else {
-      finding_on_limit(demand, request, size, units, places)
-    }
-
-    findings.push(finding)
+    is_out = request.one_unit_may_be_out and not is_worse_with_all(demand, request, size, units)
+    (finding, multiple) = finding_with(demand, request, size, units - Int(is_out), places)
+    findings.push(Finding { ..finding, has_one_unit_out: is_out })
     if multiple is some(times) and (least.map(so_far => times.is_below(so_far)) else true) {
       least = times
       governing_at = at
     }
   }
 
-  is_adequate = findings.all(finding => finding.passes)
   governing = findings[governing_at]
-  Verdict { size: size.name, position, units, is_adequate, findings, governing }
-}
-
-// The figures are for one unit fewer, unless that would hide a failure when all the units run.
-fn verdict_with_one_out(request: Request, position: Size, units: Int, places: Places) -> Verdict {
-  daily = verdict_on(request, position, units, places)
-  rest = verdict_on(request, position, units - 1, places)
-  if rest.is_adequate and not daily.is_adequate { return daily }
-  Verdict { ..rest, units, has_one_unit_out: true }
+  Verdict {
+    size: size.name,
+    position,
+    units,
+    one_unit_may_be_out: request.one_unit_may_be_out,
+    has_one_unit_out: governing.has_one_unit_out,
+    is_adequate: findings.all(finding => finding.passes),
+    findings,
+    governing,
+  }
 }
 
 fn modeled(request: Request, places: Places) -> List<Verdict> {
@@ -306,11 +323,8 @@ fn modeled(request: Request, places: Places) -> List<Verdict> {
   for position, size in request.catalog {
     for units in Set.of(request.unit_counts).keys().sorted() {
       if units > (size.max_units else units) { continue }
-      if not request.one_unit_may_be_out {
-        verdicts.push(verdict_on(request, position, units, places))
-      } else if units > 1 {
-        verdicts.push(verdict_with_one_out(request, position, units, places))
-      }
+      if request.one_unit_may_be_out and units == 1 { continue }
+      verdicts.push(verdict_on(request, position, units, places))
     }
   }
 
@@ -343,8 +357,14 @@ fn finding_of(check: Check, places: Places) -> Finding {
     }
   }
 
-  is_limit = check.limit is not none
-  Finding { demand: check.demand, is_limit, passes: check.passes(), basis, figures }
+  Finding {
+    demand: check.demand,
+    is_limit: check.limit is not none,
+    passes: check.passes(),
+    basis,
+    figures,
+    has_one_unit_out: check.has_one_unit_out,
+  }
 }
 
 fn verdict_of(trial: Trial, places: Places) -> Verdict {
@@ -352,6 +372,7 @@ fn verdict_of(trial: Trial, places: Places) -> Verdict {
     size: trial.size,
     position: trial.position,
     units: trial.units,
+    one_unit_may_be_out: trial.one_unit_may_be_out,
     has_one_unit_out: trial.has_one_unit_out,
     is_adequate: trial.is_adequate(),
     findings: trial.checks.map(check => finding_of(check, places)),
@@ -399,7 +420,8 @@ fn reason_text(verdict: Verdict) -> Text {
     "has {has} and needs {needs}"
   }
 
-  out = if verdict.has_one_unit_out { " with one unit out" } else { "" }
+  way = if finding.has_one_unit_out { " with one unit out" } else { " with all units running" }
+  out = if verdict.one_unit_may_be_out { way } else { "" }
   if headroom == "-" { "{comparison}{out}" } else { "{comparison} ({headroom} headroom){out}" }
 }
 
@@ -748,16 +770,21 @@ test "the package agrees with the model when one unit may be out" {
     if verdicts.is_empty() { seen.increment("none is allowed") }
     for at, verdict in verdicts {
       if verdict.is_adequate and at > 0 { seen.increment("chosen later") }
+      if verdict.findings.any(finding => finding.has_one_unit_out != verdict.has_one_unit_out) {
+        seen.increment("has figures for each way")
+      }
+
       if verdict.has_one_unit_out { continue }
       seen.increment(match verdict.governing.basis {
         :disqualified(_) => "disqualified when all run"
+        :rated(_, _, _) if verdict.is_adequate => "chosen, with least to spare when all run"
         :rated(_, _, _) if verdict.governing.is_limit => "over a limit when all run"
         :rated(_, _, _) => "short when all run"
       })
     }
   }
 
-  expect seen.size == 5 and seen.all((_, count) => count > 50)
+  expect seen.size == 7 and seen.all((_, count) => count > 50)
 }
 
 // Tightens the request first, and then adds a unit to each count, so what's left is a close call.
@@ -780,7 +807,10 @@ test "the package agrees with the model on awkward requests with one unit out" {
   for seed in 0..2500 {
     for at, verdict in compare_awkward_one_out(u64(seed)) {
       if verdict.is_adequate and at > 0 { seen.increment("chosen later") }
-      if not verdict.has_one_unit_out { seen.increment("fails only when all run") }
+      if not verdict.has_one_unit_out and not verdict.is_adequate {
+        seen.increment("ruled out when all run")
+      }
+
       if verdict.governing.widened is not none { seen.increment("needs more places") }
       spare = verdict.governing.figures[3]
       if spare.starts_with("0.000000") { seen.increment("only just passes") }

@@ -172,7 +172,7 @@ test "the largest count can lose a unit" {
 }
 
 test "an option is ruled out if it goes over a limit when all its units run" {
-  expect story(servers(900)) == "2 S (work) => 3 S (work)"
+  expect story(servers(900)) == "2 S (work) => 3 S (power)"
   expect story(servers(899.999999)) == "2 S (work), 3 S (power) => 2 L (work)"
 
   over = sizing.select(servers(899.999999)).rejected[1]
@@ -275,11 +275,11 @@ test "a disqualification doesn't say so, and an exact fit still gets its places"
   expect sizing.trial_report(selection.rejected[0]).contains("need, has no \"r\" rating\n")
 }
 
-test "a reason whose figures are for all the units doesn't say that one is out" {
+test "a reason whose figures are for all the units says that they're running" {
   expect report_on(servers(850)).ends_with("""
     Ruled out  By     Because
     2 × S      work   has 8.00 and needs 15.00 (-46.67% headroom) with one unit out
-    3 × S      power  comes to 900.00 and is limited to 850.00 (-5.56% headroom)
+    3 × S      power  comes to 900.00 and is limited to 850.00 (-5.56% headroom) with all units running
 
     """)
 }
@@ -313,6 +313,16 @@ test "a limit shows the headroom that's left when all the units run" {
   ]
   expect row_in(report, "work") == "work 8 8.00 16.00 14.00 2.00 14.28%"
   expect row_in(report, "power") == "power limit: 300 300.00 900.00 900.00 0.00 0.00%"
+}
+
+test "a program can tell which way each demand's figures are for, and the option's" {
+  governed_by_power = chosen_for(rack(900))
+  expect governed_by_power.checks.map(check => check.has_one_unit_out) == [true, false]
+  expect governed_by_power.one_unit_may_be_out and not governed_by_power.has_one_unit_out
+
+  governed_by_work = chosen_for(rack(1200))
+  expect governed_by_work.checks.map(check => check.has_one_unit_out) == [true, false]
+  expect governed_by_work.has_one_unit_out
 }
 
 test "each demand gets its own worse figures, whichever governs" {
