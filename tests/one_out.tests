@@ -370,3 +370,17 @@ test "what's spare decides, even where the headroom is the same both ways" {
     "comes to 900.00 and is limited to 0.00 (-100.00% headroom) with all units running\n"
   )
 }
+
+test "each row says how many units it's for, even in a disqualified option's own report" {
+  request = Request { ..rack(500, [2]), catalog: [size_of("S", [("w", 300)])] }
+  expect report_on(request).ends_with("2 × S      work  has no \"cpu\" rating\n")
+  expect sizing.trial_report(sizing.select(request).rejected[0]) == """
+    2 × S
+    Governing demand: work, has no "cpu" rating
+
+    Demand  Rating and corrections  Corrected  Capacity  Required    Spare  Headroom  Running
+    work    has no "cpu" rating             -         -     14.00        -         -   1 of 2
+    power   limit: 300                 300.00    500.00    600.00  -100.00   -16.67%   2 of 2
+
+    """
+}
