@@ -755,17 +755,21 @@ fn random_crowding(edit rng: Rng) -> Table {
   Table { name: "crowding", corrects: ["flow", "head"], columns: [:units], rows }
 }
 
+fn random_one_out(seed: u64) -> Request {
+  var rng = random.new(seed + 10_000)
+  var request = without_mistakes(seed, random_request(seed))
+  if rng.chance(0.7) {
+    make_limits(edit request, edit rng, [0, 0.5, 0.5, 1, 1, 1, 2])
+  }
+
+  if rng.chance(0.5) { request.tables = [random_crowding(edit rng)] }
+  Request { ..request, one_unit_may_be_out: true }
+}
+
 test "the package agrees with the model when one unit may be out" {
   var seen = Map<Text, Int>()
   for seed in 0..5000 {
-    var rng = random.new(u64(seed) + 10_000)
-    var request = without_mistakes(u64(seed), random_request(u64(seed)))
-    if rng.chance(0.7) {
-      make_limits(edit request, edit rng, [0, 0.5, 0.5, 1, 1, 1, 2])
-    }
-
-    if rng.chance(0.5) { request.tables = [random_crowding(edit rng)] }
-    request.one_unit_may_be_out = true
+    request = random_one_out(u64(seed))
     verdicts = compare(u64(seed), request, Places(seed % 4))
     if verdicts.is_empty() { seen.increment("none is allowed") }
     for at, verdict in verdicts {
@@ -785,6 +789,31 @@ test "the package agrees with the model when one unit may be out" {
   }
 
   expect seen.size == 7 and seen.all((_, count) => count > 50)
+}
+
+// Reads each row as someone would who has only the report, and works it out again for that count.
+test "where one unit may be out, each row's figures are right for the units that it names" {
+  var counts_named = Set<(Int, Int)>()
+  for seed in 0..1000 {
+    request = random_one_out(u64(seed))
+    selection = sizing.select(request)
+    var reports = selection.rejected.map(trial => (trial, sizing.trial_report(trial)))
+    if selection.chosen is some(chosen) { reports.push((chosen, sizing.report(selection))) }
+    for (trial, report) in reports {
+      for at, demand in request.demands {
+        // The rows come after two lines, a blank one and the headings.
+        words = report.lines()[4 + at].words().map(word => Text(word))
+        expect (seed, words.last_items(2).join(" ")) == (seed, "of {trial.units}")
+
+        running = words[words.size - 3].to_int() else panic("a count comes before \"of\"")
+        (finding, _) = finding_with(demand, request, request.catalog[trial.position], running, 2)
+        expect (seed, words.last_items(8)[..5].join(" ")) == (seed, finding.reported().join(" "))
+        counts_named.add((running, trial.units))
+      }
+    }
+  }
+
+  expect counts_named.keys().sorted() == [(1, 2), (2, 2), (2, 3), (3, 3), (3, 4), (4, 4)]
 }
 
 // Tightens the request first, and then adds a unit to each count, so what's left is a close call.
