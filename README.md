@@ -204,9 +204,9 @@ fn main() {
 Chosen: 3 × P60
 Governing demand: peak, has 120.00 and needs 100.00 (20.00% headroom) with one unit out
 
-Demand  Rating and corrections  Corrected  Capacity  Required  Spare  Headroom
-peak    60                          60.00    120.00    100.00  20.00    20.00%
-lift    32                          32.00     32.00     20.00  12.00    60.00%
+Demand  Rating and corrections  Corrected  Capacity  Required  Spare  Headroom  Running
+peak    60                          60.00    120.00    100.00  20.00    20.00%   2 of 3
+lift    32                          32.00     32.00     20.00  12.00    60.00%   2 of 3
 
 Ruled out  By    Because
 2 × P40    peak  has 40.00 and needs 100.00 (-60.00% headroom) with one unit out
@@ -221,6 +221,8 @@ Ruled out  By    Because
   Being disqualified counts as the least, and an exact tie goes to one unit out.
 - The governing demand is picked from those checks, and `trial.has_one_unit_out` goes by it. A reason
   that gives figures ends in "with one unit out" or "with all units running".
+- In both reports, the table of demands gets a last column, "Running", with the units that each row
+  is for, even a disqualified one.
 - A single unit isn't allowed or listed, so give `unit_counts` too. If no option is allowed, for
   whatever reason, the report is "No option is allowed: one unit may be out, and no size is allowed a
   count above 1."
@@ -284,7 +286,7 @@ Of the figures that people read:
 ### What's only tested
 The proofs about figures in reports stop at one row or one reason. These are only tested:
 - How a report is put together: which options, demands and reasons it shows, that it passes on your
-  `places`, and its wording and layout, including how each reason ends.
+  `places`, and its wording and layout, including how each reason ends and the "Running" column.
 - The text of a report's "Rating and corrections" column, and of the headroom in a reason.
 - The text of what a table was asked, as in `ambient = 65`, and of a `BadRequest`.
 - That no name or label can add a line to a report or a refusal, or control a terminal.

@@ -39,11 +39,20 @@ pub fn of_trial(trial: Trial, places: Places) -> Text {
   var rows: List<List<Text>> = [
     ["Demand", "Rating and corrections", "Corrected", "Capacity", "Required", "Spare", "Headroom"],
   ]
-  for check in trial.checks { rows.push(row_of(check, places)) }
+  if trial.one_unit_may_be_out { rows[0].push("Running") }
+  for check in trial.checks {
+    var row = row_of(check, places)
+    if trial.one_unit_may_be_out {
+      row.push("{trial.units - Int(check.has_one_unit_out)} of {trial.units}")
+    }
+
+    rows.push(row)
+  }
 
   why = "Governing demand: {trial.governing().demand}, {governing_reason(trial, places)}"
   heading = "{as_one_line(option_name(trial))}\n{as_one_line(why)}"
-  "{heading}\n\n{unicode.format_table(rows, [:left, :left, :right, :right, :right, :right, :right])}"
+  table = unicode.format_table(rows, [:left, :left, :right, :right, :right, :right, :right, :right])
+  "{heading}\n\n{table}"
 }
 
 // Without the quotes, a size named "2 × P40" would look like two of P40.

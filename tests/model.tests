@@ -435,8 +435,16 @@ fn trial_text(verdict: Verdict) -> Text {
     rows.push(names + finding.reported())
   }
 
+  if verdict.one_unit_may_be_out {
+    rows[0].push("Running")
+    for at, finding in verdict.findings {
+      running = if finding.has_one_unit_out { verdict.units - 1 } else { verdict.units }
+      rows[at + 1].push("{running} of {verdict.units}")
+    }
+  }
+
   governing = "Governing demand: {verdict.governing.demand}, {reason_text(verdict)}"
-  table = unicode.format_table(rows, [:left, :left, :right, :right, :right, :right, :right])
+  table = unicode.format_table(rows, [:left, :left, :right, :right, :right, :right, :right, :right])
   "{option_text(verdict)}\n{governing}\n\n{table}"
 }
 

@@ -206,9 +206,9 @@ test "both reports end a reason with the unit that's out" {
     Chosen: 2 × P90
     Governing demand: peak, has 90.00 and needs 70.00 (28.57% headroom) with one unit out
 
-    Demand  Rating and corrections  Corrected  Capacity  Required  Spare  Headroom
-    peak    90                          90.00     90.00     70.00  20.00    28.57%
-    lift    40                          40.00     40.00     20.00  20.00   100.00%
+    Demand  Rating and corrections  Corrected  Capacity  Required  Spare  Headroom  Running
+    peak    90                          90.00     90.00     70.00  20.00    28.57%   1 of 2
+    lift    40                          40.00     40.00     20.00  20.00   100.00%   1 of 2
 
     Ruled out  By    Because
     2 × P40    peak  has 40.00 and needs 70.00 (-42.86% headroom) with one unit out
@@ -223,14 +223,14 @@ test "both reports end a reason with the unit that's out" {
     """)
 }
 
-test "a report's rows are for the units that are left, and are worded as ever" {
+test "a report's rows say when they're for the units that are left" {
   expect sizing.trial_report(chosen_for(Request { ..pumps(), prefer: :smallest_size })) == """
     3 × P60
     Governing demand: lift, has 32.00 and needs 20.00 (60.00% headroom) with one unit out
 
-    Demand  Rating and corrections  Corrected  Capacity  Required  Spare  Headroom
-    peak    60                          60.00    120.00     70.00  50.00    71.42%
-    lift    32                          32.00     32.00     20.00  12.00    60.00%
+    Demand  Rating and corrections  Corrected  Capacity  Required  Spare  Headroom  Running
+    peak    60                          60.00    120.00     70.00  50.00    71.42%   2 of 3
+    lift    32                          32.00     32.00     20.00  12.00    60.00%   2 of 3
 
     """
 
@@ -238,8 +238,8 @@ test "a report's rows are for the units that are left, and are worded as ever" {
     3 × F
     Governing demand: vent, has 180.00 and needs 180.00 (0.00% headroom) with one unit out
 
-    Demand  Rating and corrections  Corrected  Capacity  Required  Spare  Headroom
-    vent    100 × 0.9 (duct)            90.00    180.00    180.00   0.00     0.00%
+    Demand  Rating and corrections  Corrected  Capacity  Required  Spare  Headroom  Running
+    vent    100 × 0.9 (duct)            90.00    180.00    180.00   0.00     0.00%   2 of 3
 
     """
 }
@@ -264,8 +264,8 @@ test "a disqualification doesn't say so, and an exact fit still gets its places"
     Chosen: 2 × B
     Governing demand: need, has 10.125 and needs 10.125 (0.00% headroom) with one unit out
 
-    Demand  Rating and corrections  Corrected  Capacity  Required  Spare  Headroom
-    need    10.125                     10.125    10.125    10.125  0.000     0.00%
+    Demand  Rating and corrections  Corrected  Capacity  Required  Spare  Headroom  Running
+    need    10.125                     10.125    10.125    10.125  0.000     0.00%   1 of 2
 
     Ruled out  By    Because
     2 × A      need  has no "r" rating
@@ -311,8 +311,8 @@ test "a limit shows the headroom that's left when all the units run" {
     "Chosen: 3 × S",
     "Governing demand: power, comes to 900.00 and is limited to 900.00 (0.00% headroom) with all units running",
   ]
-  expect row_in(report, "work") == "work 8 8.00 16.00 14.00 2.00 14.28%"
-  expect row_in(report, "power") == "power limit: 300 300.00 900.00 900.00 0.00 0.00%"
+  expect row_in(report, "work") == "work 8 8.00 16.00 14.00 2.00 14.28% 2 of 3"
+  expect row_in(report, "power") == "power limit: 300 300.00 900.00 900.00 0.00 0.00% 3 of 3"
 }
 
 test "a program can tell which way each demand's figures are for, and the option's" {
@@ -328,7 +328,7 @@ test "a program can tell which way each demand's figures are for, and the option
 test "each demand gets its own worse figures, whichever governs" {
   report = report_on(rack(1200))
   expect report.contains("work, has 16.00 and needs 14.00 (14.28% headroom) with one unit out\n")
-  expect row_in(report, "power") == "power limit: 300 300.00 1200.00 900.00 300.00 33.33%"
+  expect row_in(report, "power") == "power limit: 300 300.00 1200.00 900.00 300.00 33.33% 3 of 3"
 }
 
 test "an option that's ruled out gets the worse figures too" {
@@ -348,11 +348,11 @@ test "an option that's ruled out gets the worse figures too" {
 test "an exact tie goes to one unit out, and any more crowding to all running" {
   tie = report_on(three_fans(150, [1, 0.9, 0.6]))
   expect tie.contains("vent, has 180.00 and needs 150.00 (20.00% headroom) with one unit out\n")
-  expect row_in(tie, "vent") == "vent 100 × 0.9 (duct) 90.00 180.00 150.00 30.00 20.00%"
+  expect row_in(tie, "vent") == "vent 100 × 0.9 (duct) 90.00 180.00 150.00 30.00 20.00% 2 of 3"
 
   crowded = report_on(three_fans(150, [1, 0.9, 0.55]))
   expect crowded.contains("has 165.00 and needs 150.00 (10.00% headroom) with all units running\n")
-  expect row_in(crowded, "vent") == "vent 100 × 0.55 (duct) 55.00 165.00 150.00 15.00 10.00%"
+  expect row_in(crowded, "vent") == "vent 100 × 0.55 (duct) 55.00 165.00 150.00 15.00 10.00% 3 of 3"
 
   expect report_on(three_fans(150, [1, 0.9, 0.599999]))
     .contains("has 179.99 and needs 150.00 (19.99% headroom) with all units running\n")

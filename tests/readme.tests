@@ -90,9 +90,9 @@ test "the example of one unit out prints what README.md shows" {
     Chosen: 3 × P60
     Governing demand: peak, has 120.00 and needs 100.00 (20.00% headroom) with one unit out
 
-    Demand  Rating and corrections  Corrected  Capacity  Required  Spare  Headroom
-    peak    60                          60.00    120.00    100.00  20.00    20.00%
-    lift    32                          32.00     32.00     20.00  12.00    60.00%
+    Demand  Rating and corrections  Corrected  Capacity  Required  Spare  Headroom  Running
+    peak    60                          60.00    120.00    100.00  20.00    20.00%   2 of 3
+    lift    32                          32.00     32.00     20.00  12.00    60.00%   2 of 3
 
     Ruled out  By    Because
     2 × P40    peak  has 40.00 and needs 100.00 (-60.00% headroom) with one unit out
