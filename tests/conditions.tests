@@ -1,0 +1,92 @@
+// Conditions that no table reads.
+
+import sizing { Amount, CatalogSize, Column, Demand, Limit, Request, Row, Table }
+
+fn pump_for(peak: Amount) -> Request {
+  Request {
+    catalog: [CatalogSize { name: "P40", ratings: Map.of_pairs([("flow", 40), ("head", 18)]) }],
+    conditions: Map.of_pairs([("others", :number(2)), ("ambient", :number(900))]),
+    demands: [Demand { name: "peak", rating: "flow", amount: peak }],
+  }
+}
+
+// Has one row, which gives 1 for anything.
+fn table_of(name: Str, column: Column, rating: Str) -> Table {
+  Table {
+    name,
+    corrects: [rating],
+    columns: [column],
+    rows: [Row { cells: [:anything], factor: 1 }],
+  }
+}
+
+fn pump_with_tables() -> Request {
+  tables = [
+    table_of("heat", :condition("ambient"), "head"),
+    table_of("tray", :units_plus("others"), "flow"),
+  ]
+  Request { ..pump_for(35), tables }
+}
+
+fn report_on(request: Request) -> Text { sizing.report(sizing.select(request)) }
+
+test "a report ends with the conditions that weren't used" {
+  expect report_on(pump_for(35)) == """
+    Chosen: P40
+    Governing demand: peak, has 40.00 and needs 35.00 (14.28% headroom)
+
+    Demand  Rating and corrections  Corrected  Capacity  Required  Spare  Headroom
+    peak    40                          40.00     40.00     35.00   5.00    14.28%
+
+    Conditions not used: "ambient", "others"
+
+    """
+}
+
+test "it does so if no option is adequate" {
+  expect report_on(pump_for(50)) == """
+    No option is adequate.
+
+    Ruled out  By    Because
+    P40        peak  has 40.00 and needs 50.00 (-20.00% headroom)
+
+    Conditions not used: "ambient", "others"
+
+    """
+}
+
+test "an option's own report doesn't, and nor does the line for no allowed option" {
+  chosen = sizing.select(pump_for(35)).chosen else panic("P40 is adequate")
+  expect sizing.trial_report(chosen).ends_with("5.00    14.28%\n")
+  expect report_on(Request { ..pump_for(35), catalog: [] })
+    == "No option is allowed: the catalog is empty, or each size's max_units is below every unit count.\n"
+}
+
+test "a table uses a condition only if it corrects a rating that's needed or limited" {
+  var request = pump_with_tables()
+  expect report_on(request).ends_with("14.28%\n\nConditions not used: \"ambient\"\n")
+
+  limit = Limit { name: "pressure", rating: "head", amount: 20, in_parallel: :on_each_unit }
+  request.demands.push(limit.as_demand())
+  expect report_on(request) == """
+    Chosen: P40
+    Governing demand: pressure, comes to 18.00 and is limited to 20.00 (11.11% headroom)
+
+    Demand    Rating and corrections  Corrected  Capacity  Required  Spare  Headroom
+    peak      40 × 1 (tray)               40.00     40.00     35.00   5.00    14.28%
+    pressure  limit: 18 × 1 (heat)        18.00     20.00     18.00   2.00    11.11%
+
+    """
+}
+
+test "a column that reads a size's property doesn't use a condition of the same name" {
+  request = Request { ..pump_for(35), tables: [table_of("heat", :property("ambient"), "flow")] }
+  expect report_on(request).ends_with("Conditions not used: \"ambient\", \"others\"\n")
+}
+
+test "the names are in the order of their code points" {
+  names = ["\u{1f525}", "é", "b", "\u{ff21}", "a b", "a", "Z", "9", "10", ""]
+  conditions = Map.of(names, name => (Text(name), sizing.Value.label("x")))
+  expect report_on(Request { ..pump_for(35), conditions }).lines().last()
+    == `Conditions not used: "", "10", "9", "Z", "a", "a b", "b", "é", "Ａ", "🔥"`
+}
