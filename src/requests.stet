@@ -183,6 +183,15 @@ spec fn is_mistake_in(table: Table, catalog: [CatalogSize], mistake: BadRequest)
   }
 }
 
+// Whether a column reads this condition, in a table that corrects a rating that's needed or
+// limited.
+internal spec fn Request.uses_condition(self, name: Str) -> Bool {
+  any table in @tables {
+    (table.columns.has(:condition(name)) or table.columns.has(:units_plus(name)))
+      and any demand in @demands { table.corrects.has(demand.rating) }
+  }
+}
+
 internal fn Request.validate(self) fails BadRequest {
   claim succeeds == @is_valid()
   claim if fails mistake { @has_mistake(mistake) }

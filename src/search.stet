@@ -13,6 +13,9 @@ pub data Selection {
   rejected: List<Trial>,
   // What the request said.
   one_unit_may_be_out: Bool = false,
+  // The conditions that no table reads, of those that correct a demanded rating. They're in the
+  // order of their code points.
+  unused_conditions: List<Text> = [],
 }
 
 fn situation_of(request: Request, option: Option) -> Situation {
@@ -112,6 +115,14 @@ pub fn first_adequate(request: Request) -> Selection fails BadRequest {
   claim succeeds == request.is_valid()
   claim if fails mistake { request.has_mistake(mistake) }
   claim if succeeds { result.one_unit_may_be_out == request.one_unit_may_be_out }
+
+  // Each condition that's given is either used or named as unused, and nothing else is named.
+  claim if succeeds {
+    every name: Text {
+      result.unused_conditions.has(name)
+        == (request.conditions.has(name) and not request.uses_condition(name))
+    }
+  }
 
   // What's chosen suffices, and nothing that would be preferred to it does.
   claim if succeeds and result.chosen is some(chosen) {
