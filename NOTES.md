@@ -21,6 +21,7 @@ A limit is a kind of demand, so a rule about demands covers limits too.
    their margins, in exact arithmetic.
 10. If one unit may be out, no demand is shown with more to spare than it has, either with one out
     or with all running, and none has less headroom either way than the governing one.
+11. Every condition that I give is either used or named as unused, and never both.
 
 ## Other rules
 - The catalog's order says which size is smaller. It's never sorted.
@@ -42,6 +43,8 @@ A limit is a kind of demand, so a rule about demands covers limits too.
 - A size that lacks a demanded rating is disqualified, even by a demand or a multiplier of zero.
 - If several tables would disqualify a size for one demand, the first in the request is named.
 - A table that corrects no demanded rating isn't looked up.
+- Whether a condition is used goes by the tables' columns alone, whatever their rows say and whichever
+  sizes are tried. So a program can read the unused ones even if no option is allowed.
 - A factor may be 0, or above 1.
 - An empty list of demands or of unit counts is refused.
 - Names and labels are compared exactly, including their case and spaces.

@@ -118,6 +118,12 @@ as in `"2 × P40"` for one twin pump and `2 × "2 × P40"` for two.
 Options that `max_units` forbids aren't listed. If it forbids them all, or the catalog is empty,
 nothing is chosen or rejected, and the report is one line that begins "No option is allowed".
 
+A condition is *used* if a `:condition` or `:units_plus` column reads it, in a table that corrects a
+rating which you need or limit. `selection.unused_conditions` lists the others, in the order of their
+code points. If there are any, `report` ends with a line such as `Conditions not used: "ambient",
+"others"`, unless no option is allowed. Look for a table that you left out, or a misspelled name.
+**This can't reveal a missing table whose conditions another table uses.**
+
 ## Upper limits
 To stay under something, write a `Limit`, and put its `as_demand()` among your demands. This cable
 carries 120 A for 180 m, which is 21.6 amp-kilometers, and may drop 20 V. Its "mv" is the millivolts
@@ -259,6 +265,7 @@ Of the tables that correct a demanded rating:
 - Each column reads the value that it names, to the last digit. A range includes just the ends that
   it says, and a name or a label matches only if it's exactly the same.
 - No table counts fewer of the chosen option's units than are running.
+- `unused_conditions` has each condition of yours that none of them reads, and no other name.
 
 Of each trial's checks:
 - A check that isn't disqualified lists the catalog's rating, any multiplier, and the name and factor
@@ -288,6 +295,7 @@ The proofs about figures in reports stop at one row or one reason. These are onl
 - How a report is put together: which options, demands and reasons it shows, that it passes on your
   `places`, and its wording and layout, including how each reason ends and the "Running" column.
 - The text of a report's "Rating and corrections" column, and of the headroom in a reason.
+- The order of the unused conditions, and the line of a report that names them.
 - The text of what a table was asked, as in `ambient = 65`, and of a `BadRequest`.
 - That no name or label can add a line to a report or a refusal, or control a terminal.
 - That a count of units can't be confused with a size's name.
@@ -300,7 +308,7 @@ tie. The rest have negative, six-place and huge numbers, names and labels that a
 and demands within a millionth of a capacity. One with a negative count or an unknown size has to be
 refused, and is then mended and compared. Another 7,500 requests let one unit be out. A script runs
 20,000 options against plain demands, against limits and with one unit out, a request with 2,000
-tables, and one whose table names 100,000 sizes. That last one is answered by its first size. Each
+tables, one with 100,000 conditions, and one whose table names 100,000 sizes. That last one is answered by its first size. Each
 option that's tried reads the whole table, so trying all 100,000 takes about 20 seconds.
 
 An `Amount` or a `Units` that you convert from a plain number is checked at run time. `Amount(n)`

@@ -10,21 +10,28 @@ import ./search { Selection }
 import ./trials { Trial }
 
 pub fn of_selection(selection: Selection, places: Places) -> Text {
-  verdict = match selection.chosen {
+  var text: Text = match selection.chosen {
     some(chosen) => "Chosen: {of_trial(chosen, places)}"
     none if selection.rejected.is_empty() =>
-      "No option is allowed: {why_none_is_allowed(selection)}.\n"
+      return "No option is allowed: {why_none_is_allowed(selection)}.\n"
     none => "No option is adequate.\n"
   }
 
-  if selection.rejected.is_empty() { return verdict }
+  if not selection.rejected.is_empty() {
+    var rows: List<List<Text>> = [["Ruled out", "By", "Because"]]
+    for trial in selection.rejected {
+      rows.push([option_name(trial), trial.governing().demand, governing_reason(trial, places)])
+    }
 
-  var rows: List<List<Text>> = [["Ruled out", "By", "Because"]]
-  for trial in selection.rejected {
-    rows.push([option_name(trial), trial.governing().demand, governing_reason(trial, places)])
+    text.add("\n{unicode.format_table(rows, [])}")
   }
 
-  "{verdict}\n{unicode.format_table(rows, [])}"
+  if not selection.unused_conditions.is_empty() {
+    names = selection.unused_conditions.map(name => as_one_line("\"{name}\""))
+    text.add("\nConditions not used: {names.join(", ")}\n")
+  }
+
+  text
 }
 
 fn why_none_is_allowed(selection: Selection) -> Text {

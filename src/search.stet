@@ -2,7 +2,7 @@
 
 import ./catalog { Units }
 import ./options { Option, Order }
-import ./requests { BadRequest, Request }
+import ./requests { BadRequest, Request, is_used }
 import ./tables { Situation }
 import ./trials { Trial }
 
@@ -13,8 +13,8 @@ pub data Selection {
   rejected: List<Trial>,
   // What the request said.
   one_unit_may_be_out: Bool = false,
-  // The conditions that no table reads, of those that correct a demanded rating. They're in the
-  // order of their code points.
+  // The conditions that aren't read by any table which corrects a demanded rating, in the order of
+  // their code points.
   unused_conditions: List<Text> = [],
 }
 
@@ -120,7 +120,7 @@ pub fn first_adequate(request: Request) -> Selection fails BadRequest {
   claim if succeeds {
     every name: Text {
       result.unused_conditions.has(name)
-        == (request.conditions.has(name) and not request.uses_condition(name))
+        == (request.conditions.has(name) and not is_used(name, request.tables, request.demands))
     }
   }
 
@@ -192,6 +192,7 @@ pub fn first_adequate(request: Request) -> Selection fails BadRequest {
   // another unit adds, so there's no bisecting.
   order = Order.of(request)
   one_unit_may_be_out = request.one_unit_may_be_out
+  unused_conditions = request.unused_conditions()
   var rejected = List<Trial>(), upcoming = order.first()
   while upcoming is some(option) {
     // Only allowed options are tried.
@@ -220,14 +221,14 @@ pub fn first_adequate(request: Request) -> Selection fails BadRequest {
 
     trial = try_option(request, option)
     if trial.is_adequate() {
-      return Selection { chosen: trial, rejected, one_unit_may_be_out }
+      return Selection { chosen: trial, rejected, one_unit_may_be_out, unused_conditions }
     }
 
     rejected.push(trial)
     upcoming = order.after(option)
   }
 
-  Selection { chosen: none, rejected, one_unit_may_be_out }
+  Selection { chosen: none, rejected, one_unit_may_be_out, unused_conditions }
 }
 
 fn try_option(request: Request, option: Option) -> Trial {

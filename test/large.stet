@@ -1,6 +1,7 @@
 // Runs a large request in which only the last of 20,000 options is adequate, a rating whose
 // corrections have thousands of digits, a table that names 100,000 sizes, 20,000 options that are
-// tried against limits, and 20,000 that are tried both with one unit out and with all running.
+// tried against limits, 20,000 that are tried both with one unit out and with all running, and
+// 100,000 conditions of which half are used.
 
 import sizing { Amount, CatalogSize, Demand, Limit, Number, Request, Row, Table }
 
@@ -115,10 +116,28 @@ fn try_many_with_one_out() {
   if sizing.report(selection).count("with all units running") != options { panic("wrong reasons") }
 }
 
+fn try_many_conditions() {
+  // Each of 50,000 demands has a rating of its own, and one table reads every other condition.
+  names = List.filled_by(100_000, at => "{at}")
+  ratings = names[..50_000]
+  columns = List.filled_by(50_000, at => sizing.Column.condition("{2 * at}"))
+  row = Row { cells: List.filled(50_000, sizing.Cell.anything), factor: 1 }
+  selection = sizing.select(Request {
+    catalog: [CatalogSize { name: "S", ratings: Map.of(ratings, rating => (rating, Amount(1))) }],
+    tables: [Table { name: "wide", corrects: ["49999"], columns, rows: [row] }],
+    conditions: Map.of(names, name => (name, sizing.Value.number(1))),
+    demands: ratings.map(rating => Demand { name: rating, rating, amount: 1 }),
+  })
+
+  if selection.unused_conditions.size != 50_000 { panic("wrong conditions") }
+  if not sizing.report(selection).ends_with("\"99997\", \"99999\"\n") { panic("wrong last line") }
+}
+
 fn main() {
   try_many_options()
   try_many_tables()
   try_many_names()
   try_many_limits()
   try_many_with_one_out()
+  try_many_conditions()
 }

@@ -79,6 +79,18 @@ test "a table uses a condition only if it corrects a rating that's needed or lim
     """
 }
 
+test "a program can read the names as they were given, even if no option is allowed" {
+  expect sizing.select(pump_for(each<Amount>(35, 50))).unused_conditions == ["ambient", "others"]
+  expect sizing.select(pump_with_tables()).unused_conditions == ["ambient"]
+  expect sizing.select(Request { ..pump_with_tables(), catalog: [] }).unused_conditions
+    == ["ambient"]
+
+  var request = pump_with_tables()
+  request.conditions["others\n"] = :number(2)
+  expect sizing.select(request).unused_conditions == ["ambient", "others\n"]
+  expect report_on(request).ends_with("Conditions not used: \"ambient\", \"others\u{fffd}\"\n")
+}
+
 test "a column that reads a size's property doesn't use a condition of the same name" {
   request = Request { ..pump_for(35), tables: [table_of("heat", :property("ambient"), "flow")] }
   expect report_on(request).ends_with("Conditions not used: \"ambient\", \"others\"\n")

@@ -448,6 +448,18 @@ fn trial_text(verdict: Verdict) -> Text {
   "{option_text(verdict)}\n{governing}\n\n{table}"
 }
 
+fn unused_in(request: Request) -> List<Text> {
+  var names = request.conditions.keys()
+  for demand in request.demands {
+    for table in request.tables.filter(table => table.corrects.has(demand.rating)) {
+      names.retain(name => not table.columns.has(:condition(name)))
+      names.retain(name => not table.columns.has(:units_plus(name)))
+    }
+  }
+
+  names.sorted_by(name => name.char_list().map(c => Int(c)))
+}
+
 fn selection_text(request: Request, verdicts: [Verdict]) -> Text {
   if verdicts.is_empty() and request.one_unit_may_be_out {
     return "No option is allowed: one unit may be out, and no size is allowed a count above 1.\n"
@@ -468,6 +480,11 @@ fn selection_text(request: Request, verdicts: [Verdict]) -> Text {
   }
 
   if rows.size > 1 { text.add("\n{unicode.format_table(rows, [])}") }
+  unused = unused_in(request)
+  if unused.size > 0 {
+    text.add("\nConditions not used: \"{unused.join("\", \"")}\"\n")
+  }
+
   text
 }
 
@@ -521,6 +538,7 @@ fn compare(seed: u64, request: Request, places: Places) -> List<Verdict> {
   expect (seed, trials.map(trial => verdict_of(trial, places)))
     == (seed, verdicts.map(verdict => verdict.unwidened()))
   expect (selection.chosen is not none) == verdicts.any(verdict => verdict.is_adequate)
+  expect (seed, selection.unused_conditions) == (seed, unused_in(request))
 
   expect sizing.report(selection, places) == selection_text(request, verdicts)
   for at, trial in trials {

@@ -89,7 +89,7 @@ fn reports_with(odd: Str) -> List<Text> {
       CatalogSize { ..sealed, name: "D{odd}" },
     ],
     tables: [wear],
-    conditions: Map.of_pairs([("site{odd}", :label(odd))]),
+    conditions: Map.of_pairs([("site{odd}", :label(odd)), ("unused{odd}", :label(odd))]),
     demands: [Demand { name: "peak{odd}", rating, amount: 8, load: :shared }],
     unit_counts: [1, 2],
   })
