@@ -137,6 +137,11 @@ test "a report says so if no option is allowed" {
   expect sizing.report(sizing.select(request)).starts_with("No option is adequate.\n")
 }
 
+test "a report whose list was emptied still says that no option is adequate" {
+  selection = select_from([("P40", 40)], 50)
+  expect sizing.report(Selection { ..selection, rejected: [] }) == "No option is adequate.\n"
+}
+
 type FewUnits = Int where 1 <= it <= 4
 
 test "a report that chooses nothing gives a reason that's true" (
