@@ -10,6 +10,12 @@ import ./search { Selection }
 import ./trials { Trial }
 
 pub fn of_selection(selection: Selection, places: Places) -> Text {
+  // Whatever a caller has taken off the list, the report's verdict is the search's.
+  claim if result.starts_with("No option is allowed") { selection.no_option_is_allowed }
+  claim if selection.chosen is none and not selection.no_option_is_allowed {
+    result.starts_with("No option is adequate.\n")
+  }
+
   var text: Text = match selection.chosen {
     some(chosen) => "Chosen: {of_trial(chosen, places)}"
     none if selection.rejected.is_empty() =>

@@ -16,6 +16,8 @@ pub data Selection {
   // The conditions that aren't read by any table which corrects a demanded rating, in the order of
   // their code points.
   unused_conditions: List<Text> = [],
+  // Whether there was no option to try. `rejected` can't tell, since a caller may shorten it.
+  no_option_is_allowed: Bool = false,
 }
 
 fn situation_of(request: Request, option: Option) -> Situation {
@@ -115,6 +117,10 @@ pub fn first_adequate(request: Request) -> Selection fails BadRequest {
   claim succeeds == request.is_valid()
   claim if fails mistake { request.has_mistake(mistake) }
   claim if succeeds { result.one_unit_may_be_out == request.one_unit_may_be_out }
+
+  claim if succeeds {
+    result.no_option_is_allowed == every option: Option { not option.is_allowed(request) }
+  }
 
   // Each condition that's given is either used or named as unused, and nothing else is named.
   claim if succeeds {
