@@ -22,6 +22,7 @@ A limit is a kind of demand, so a rule about demands covers limits too.
 10. If one unit may be out, no demand is shown with more to spare than it has, either with one out
     or with all running, and none has less headroom either way than the governing one.
 11. Every condition that I give is either used or named as unused, and never both.
+12. I'm told that no option is allowed only if none is.
 
 ## Other rules
 - The catalog's order says which size is smaller. It's never sorted.
@@ -47,6 +48,8 @@ A limit is a kind of demand, so a rule about demands covers limits too.
   sizes are tried. So a program can read the unused ones even if no option is allowed.
 - A factor may be 0, or above 1.
 - An empty list of demands or of unit counts is refused.
+- A `Selection` that a caller builds field by field is taken to have had options to try, unless it
+  sets `no_option_is_allowed`.
 - Names and labels are compared exactly, including their case and spaces.
 - A report or a refusal's message shows each control character in a name or a label as �, and leaves
   out invisible direction marks. The fields of a `Selection` or a `BadRequest` keep what was given.

@@ -116,7 +116,10 @@ A report writes two of P40 as `2 × P40`. If a size's own name has a "×", it's 
 as in `"2 × P40"` for one twin pump and `2 × "2 × P40"` for two.
 
 Options that `max_units` forbids aren't listed. If it forbids them all, or the catalog is empty,
-nothing is chosen or rejected, and the report is one line that begins "No option is allowed".
+nothing is chosen or rejected, `selection.no_option_is_allowed` is true, and the report is one line
+that begins "No option is allowed". If options were tried and none was adequate, it begins "No option
+is adequate." To keep a report short, take any number of options off `rejected`, as in
+`report(Selection { ..selection, rejected: [] })`.
 
 A condition is *used* if a `:condition` or `:units_plus` column reads it, in a table that corrects a
 rating which you need or limit. `selection.unused_conditions` lists the others, in the order of their
@@ -255,6 +258,8 @@ Of the choice:
 - No allowed option before the chosen one is adequate. If nothing is chosen, none is adequate.
 - The rejected options are exactly the allowed ones before the chosen one, in order and once each.
   Each really fails its governing demand.
+- `no_option_is_allowed` is true exactly when none is. A report begins "No option is allowed" only
+  then. Otherwise, if nothing is chosen, it begins "No option is adequate.", whatever `rejected` holds.
 - `select` fails exactly when the request has one of the mistakes in `BadRequest`, and the one that
   it names is really there. With an empty catalog, no rating or size counts as unknown.
 

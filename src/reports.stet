@@ -18,7 +18,7 @@ pub fn of_selection(selection: Selection, places: Places) -> Text {
 
   var text: Text = match selection.chosen {
     some(chosen) => "Chosen: {of_trial(chosen, places)}"
-    none if selection.rejected.is_empty() =>
+    none if selection.no_option_is_allowed and selection.rejected.is_empty() =>
       return "No option is allowed: {why_none_is_allowed(selection)}.\n"
     none => "No option is adequate.\n"
   }

@@ -56,7 +56,7 @@ test "a report says when nothing is adequate" {
   text = of_selection(pumps(17), 0)
   expect text.starts_with("No option is adequate.\n\nRuled out")
   expect text.ends_with("2 × D      peak  has 18 and needs 19 (-2% headroom)\n")
-  expect of_selection(Selection { chosen: none, rejected: [] }, 2)
+  expect of_selection(Selection { chosen: none, rejected: [], no_option_is_allowed: true }, 2)
     == "No option is allowed: the catalog is empty, or each size's max_units is below every unit count.\n"
 }
 

@@ -200,6 +200,7 @@ pub fn first_adequate(request: Request) -> Selection fails BadRequest {
   one_unit_may_be_out = request.one_unit_may_be_out
   unused_conditions = request.unused_conditions()
   var rejected = List<Trial>(), upcoming = order.first()
+  no_option_is_allowed = upcoming is none
   while upcoming is some(option) {
     // Only allowed options are tried.
     invariant if upcoming is some(next) { next.is_allowed(request) }
@@ -234,7 +235,7 @@ pub fn first_adequate(request: Request) -> Selection fails BadRequest {
     upcoming = order.after(option)
   }
 
-  Selection { chosen: none, rejected, one_unit_may_be_out, unused_conditions }
+  Selection { chosen: none, rejected, one_unit_may_be_out, unused_conditions, no_option_is_allowed }
 }
 
 fn try_option(request: Request, option: Option) -> Trial {

@@ -55,6 +55,11 @@ test "it does so if no option is adequate" {
     """
 }
 
+test "it does so if the rejected options are taken off" {
+  expect sizing.report(sizing.Selection { ..sizing.select(pump_for(50)), rejected: [] })
+    == "No option is adequate.\n\nConditions not used: \"ambient\", \"others\"\n"
+}
+
 test "an option's own report doesn't, and nor does the line for no allowed option" {
   chosen = sizing.select(pump_for(35)).chosen else panic("P40 is adequate")
   expect sizing.trial_report(chosen).ends_with("5.00    14.28%\n")

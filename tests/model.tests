@@ -539,6 +539,7 @@ fn compare(seed: u64, request: Request, places: Places) -> List<Verdict> {
     == (seed, verdicts.map(verdict => verdict.unwidened()))
   expect (selection.chosen is not none) == verdicts.any(verdict => verdict.is_adequate)
   expect (seed, selection.unused_conditions) == (seed, unused_in(request))
+  expect (seed, selection.no_option_is_allowed) == (seed, verdicts.is_empty())
 
   expect sizing.report(selection, places) == selection_text(request, verdicts)
   for at, trial in trials {

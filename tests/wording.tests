@@ -140,6 +140,8 @@ test "a report says so if no option is allowed" {
 test "a report whose list was emptied still says that no option is adequate" {
   selection = select_from([("P40", 40)], 50)
   expect sizing.report(Selection { ..selection, rejected: [] }) == "No option is adequate.\n"
+  expect sizing.report(Selection { chosen: selection.chosen, rejected: [] })
+    == "No option is adequate.\n"
 }
 
 type FewUnits = Int where 1 <= it <= 4
