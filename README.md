@@ -87,6 +87,11 @@ That last check can't catch every misspelling. A row's factor is still lost with
 - The label is for a condition or a property, and another row applies. There's no list of those
   labels to check it against.
 
+Names and labels are compared exactly, even where they look alike. "P40" and "P40 " with a space are
+two sizes, so a report can seem to choose one that it also rules out. And in some viewers, a
+right-to-left name, such as a Hebrew one, can reorder its row, so that the figures are under the
+wrong headings. The text itself and the fields that your program reads are in the right order.
+
 Numbers are decimals with up to six places, below about 9.2 trillion. `Number.read(text)` reads one,
 and returns none rather than rounding it. Ratings, factors, demands, multipliers and margins are
 Amounts, which can't be negative, and `Amount.of(number)` checks that. Everything that's worked out
@@ -126,6 +131,9 @@ rating which you need or limit. `selection.unused_conditions` lists the others, 
 code points. If there are any, `report` ends with a line such as `Conditions not used: "ambient",
 "others"`, unless no option is allowed. Look for a table that you left out, or a misspelled name.
 **This can't reveal a missing table whose conditions another table uses.**
+
+**Memory grows with options times demands,** since each rejected option keeps all its checks. With
+three tables a check takes about 660 bytes, so trying 800 options against 8,760 demands takes 4.7 GB.
 
 ## Upper limits
 To stay under something, write a `Limit`, and put its `as_demand()` among your demands. This cable
@@ -189,6 +197,22 @@ and an option that comes to zero has no headroom.
 | `check.limit` | The amount, or none if the check isn't a limit's. |
 | `check.comes_to()` | What the option comes to, as an `Exact`. It's none if the size was disqualified, where `check.required` is just zero. |
 | `rating.multiplier`, `.corrected` | The multiplier, and one unit's figure after it and the factors. |
+
+**A limit that's read from JSON as a plain `Demand` becomes a minimum,** so that a 300 W size passes
+a 200 W limit. `json.decode` skips the `in_parallel` that it doesn't know, before this package can
+see it. Read limits as `Limit`s, in a list of their own, and use `json.decode_strict`, which refuses
+one that's among the demands:
+
+```stet
+import json { Json }
+
+data Needs is Json { demands: List<Demand> = [], limits: List<Limit> = [] }
+
+fn read_demands(text: Str) -> List<Demand> {
+  needs = json.decode_strict<Needs>(text)
+  needs.demands + needs.limits.map(limit => limit.as_demand())
+}
+```
 
 ## One unit out
 To carry on when a unit fails or is being serviced, set `one_unit_may_be_out`. With `pump` from the

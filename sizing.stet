@@ -56,8 +56,8 @@ pub fn select(request: Request) -> Selection fails BadRequest {
 }
 
 // Shows the chosen option's corrected ratings, governing demand and headroom, and then what ruled
-// out each option before it. Figures are rounded to `places` as `Figures` describes, but a demand
-// that's met gets more places if it would look short.
+// out each option before it, and any conditions that weren't used. Figures are rounded to `places`
+// as `Figures` describes, but a demand that's met gets more places if it would look short.
 pub fn report(selection: Selection, places: Places = 2) -> Text {
   claim never panics except ["deep recursion"]
   claim terminates

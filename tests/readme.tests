@@ -1,5 +1,6 @@
 // The examples in README.md, which callers copy. Change both files together.
 
+import json { Json }
 import sizing { Amount, CatalogSize, Demand, Limit, Request, Row, Table }
 
 fn pump(name: Str, flow: Amount, head: Amount) -> CatalogSize {
@@ -73,6 +74,26 @@ test "the example of a limit prints what README.md shows" {
     C50        drop  comes to 25.92 and is limited to 20.00 (-22.84% headroom)
 
     """
+}
+
+data Needs is Json { demands: List<Demand> = [], limits: List<Limit> = [] }
+
+fn read_demands(text: Str) -> List<Demand> {
+  needs = json.decode_strict<Needs>(text)
+  needs.demands + needs.limits.map(limit => limit.as_demand())
+}
+
+test "the example that reads JSON keeps a limit a limit, and refuses one among the demands" {
+  power = `{"name":"power","rating":"w","amount":200,"in_parallel":"adds_up"}`
+  expect read_demands("\{\"limits\":[{power}]}")
+    == [Limit { name: "power", rating: "w", amount: 200, in_parallel: :adds_up }.as_demand()]
+
+  misplaced = "\{\"demands\":[{power}]}"
+  expect read_demands(misplaced) fails json.Error { .. }
+
+  // This is what README.md warns of.
+  expect json.decode<Needs>(misplaced).demands
+    == [Demand { name: "power", rating: "w", amount: 200 }]
 }
 
 test "the example of one unit out prints what README.md shows" {
