@@ -320,7 +320,7 @@ Of the figures that people read:
   would look short, and no more than that takes. A row's headroom gets none.
 
 ### What's only tested
-The proofs about figures in reports stop at one row or one reason. These are only tested:
+The proofs about reports stop at one row, one reason or the first words. These are only tested:
 - How a report is put together: which options, demands and reasons it shows, that it passes on your
   `places`, and its wording and layout, including how each reason ends and the "Running" column.
 - The text of a report's "Rating and corrections" column, and of the headroom in a reason.
@@ -337,8 +337,9 @@ tie. The rest have negative, six-place and huge numbers, names and labels that a
 and demands within a millionth of a capacity. One with a negative count or an unknown size has to be
 refused, and is then mended and compared. Another 7,500 requests let one unit be out. A script runs
 20,000 options against plain demands, against limits and with one unit out, a request with 2,000
-tables, one with 100,000 conditions, and one whose table names 100,000 sizes. That last one is answered by its first size. Each
-option that's tried reads the whole table, so trying all 100,000 takes about 20 seconds.
+tables, one with 100,000 conditions, and one whose table names 100,000 sizes. That last one is
+answered by its first size. Each option that's tried reads the whole table, so trying all 100,000
+takes about 20 seconds.
 
 An `Amount` or a `Units` that you convert from a plain number is checked at run time. `Amount(n)`
 and `Units(n)` panic if it's out of range, where `.of(n)` returns none.

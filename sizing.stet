@@ -62,6 +62,9 @@ pub fn report(selection: Selection, places: Places = 2) -> Text {
   claim never panics except ["deep recursion"]
   claim terminates
 
+  // So what's proved of how a report begins is true of what a caller gets.
+  claim same as reports.of_selection
+
   reports.of_selection(selection, places)
 }
 
