@@ -1,5 +1,7 @@
+import ./tests/helpers { size_of, story }
+
 fn shelf(name: Str, load: Amount, width: Amount) -> CatalogSize {
-  CatalogSize { name, ratings: Map.of_pairs([("load", load), ("width", width)]) }
+  size_of(name, [("load", load), ("width", width)])
 }
 
 fn shelves_for(load: Amount, width: Amount) -> Request {
@@ -10,15 +12,6 @@ fn shelves_for(load: Amount, width: Amount) -> Request {
       Demand { name: "widest box", rating: "width", amount: width },
     ],
   }
-}
-
-fn summary(trial: Trial) -> Text { "{trial.units} {trial.size} ({trial.governing().demand})" }
-
-// Lists the rejected options and then the chosen one, each with its governing demand.
-fn story(request: Request) -> Text {
-  selection = select(request)
-  rejected = selection.rejected.map(summary).join(", ")
-  "{rejected} => {selection.chosen.map(summary) else "nothing"}"
 }
 
 test "the first adequate size is chosen, and each smaller one has its reason" {

@@ -1,10 +1,11 @@
 // Conditions that no table reads.
 
 import sizing { Amount, CatalogSize, Column, Demand, Limit, Request, Row, Table }
+import ./helpers { chosen_for, report_on, size_of }
 
 fn pump_for(peak: Amount) -> Request {
   Request {
-    catalog: [CatalogSize { name: "P40", ratings: Map.of_pairs([("flow", 40), ("head", 18)]) }],
+    catalog: [size_of("P40", [("flow", 40), ("head", 18)])],
     conditions: Map.of_pairs([("others", :number(2)), ("ambient", :number(900))]),
     demands: [Demand { name: "peak", rating: "flow", amount: peak }],
   }
@@ -27,8 +28,6 @@ fn pump_with_tables() -> Request {
   ]
   Request { ..pump_for(35), tables }
 }
-
-fn report_on(request: Request) -> Text { sizing.report(sizing.select(request)) }
 
 test "a report ends with the conditions that weren't used" {
   expect report_on(pump_for(35)) == """
@@ -61,8 +60,7 @@ test "it does so if the rejected options are taken off" {
 }
 
 test "an option's own report doesn't, and nor does the line for no allowed option" {
-  chosen = sizing.select(pump_for(35)).chosen else panic("P40 is adequate")
-  expect sizing.trial_report(chosen).ends_with("5.00    14.28%\n")
+  expect sizing.trial_report(chosen_for(pump_for(35))).ends_with("5.00    14.28%\n")
   expect report_on(Request { ..pump_for(35), catalog: [] })
     == "No option is allowed: the catalog is empty, or each size's max_units is below every unit count.\n"
 }

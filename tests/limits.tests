@@ -4,10 +4,7 @@ import sizing {
   Amount, CatalogSize, Check, Demand, Exact, Figures, InParallel, Limit, Number, Request, Row,
   Table, Trial,
 }
-
-fn size_of(name: Str, ratings: [(Text, Amount)]) -> CatalogSize {
-  CatalogSize { name, ratings: Map.of_pairs(ratings) }
-}
+import ./helpers { chosen_for, refusal, report_on, size_of, story }
 
 fn cables(most_drop: Amount = 20, heat: Number = 70) -> Request {
   rows = [Row { cells: [:at_most(90)], factor: 1.2 }]
@@ -74,18 +71,6 @@ fn nothing_allowed(multiplier: Amount) -> Request {
     catalog: [size_of("A", []), size_of("B", [("r", 0.000001)]), size_of("C", [("r", 0)])],
     demands: [cap.as_demand()],
   }
-}
-
-fn summary(trial: Trial) -> Text { "{trial.units} {trial.size} ({trial.governing().demand})" }
-
-// Lists the rejected options and then the chosen one, each with its governing demand.
-fn story(request: Request) -> Text {
-  selection = sizing.select(request)
-  "{selection.rejected.map(summary).join(", ")} => {selection.chosen.map(summary) else "nothing"}"
-}
-
-fn chosen_for(request: Request) -> Trial {
-  sizing.select(request).chosen else panic("an option is adequate")
 }
 
 fn equals(exact: Exact?, number: Number) -> Bool { exact?.compare(Exact.of(number)) == 0 }
@@ -160,11 +145,6 @@ test "conditions outside a table disqualify a size, which then comes to no figur
   expect drop.limit == 20 and drop.comes_to() is none and drop.spare() is none
 }
 
-fn refusal(request: Request) -> Text {
-  _ = sizing.select(request) catch mistake { return "{mistake}" }
-  panic("the request has a mistake")
-}
-
 test "a limit can't share a name with another demand" {
   var request = cables()
   request.demands[1].name = "load"
@@ -178,8 +158,6 @@ test "a limit that's given a shared load afterward is refused" {
   expect sizing.select(request) fails :shared_limit("drop")
   expect refusal(request) == `limit "drop" has a shared load, which only other demands can have`
 }
-
-fn report_on(request: Request) -> Text { sizing.report(sizing.select(request)) }
 
 test "a report words a limit as one, and shows its multiplier" {
   expect report_on(cables()) == """

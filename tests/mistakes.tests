@@ -1,15 +1,7 @@
 // Mistakes in a request that would get too small a size accepted, if they weren't refused.
 
 import sizing { Amount, CatalogSize, Demand, Number, Request, Row, Table }
-
-fn size_of(name: Str, load: Amount) -> CatalogSize {
-  CatalogSize { name, ratings: Map.of_pairs([("load", load)]) }
-}
-
-// Returns the report, or else the refusal's message.
-fn answer(request: Request) -> Text {
-  sizing.report(sizing.select(request)) catch mistake { "{mistake}" }
-}
+import ./helpers { refusal, report_on, size_of }
 
 // Asks for a pair of cables, in a tray that already has some others.
 fn cables_beside(others: Number) -> Request {
@@ -25,7 +17,7 @@ fn cables_beside(others: Number) -> Request {
   }
 
   Request {
-    catalog: [size_of("A", 100), size_of("B", 150)],
+    catalog: [size_of("A", [("load", 100)]), size_of("B", [("load", 150)])],
     tables: [grouping],
     conditions: Map.of_pairs([("others", :number(others))]),
     demands: [Demand { name: "peak", rating: "load", amount: 190, load: :shared }],
@@ -36,15 +28,15 @@ fn cables_beside(others: Number) -> Request {
 test "a negative count is refused" {
   request = cables_beside(each<Number>(-1, -0.000001, Number.units(Int.min_value())))
   expect sizing.select(request) fails :negative_count("grouping", "others")
-  expect answer(request) == `table "grouping" adds "others" to the units, but it's below zero`
+  expect refusal(request) == `table "grouping" adds "others" to the units, but it's below zero`
 }
 
 test "a count may be zero or a fraction" {
-  alone = answer(cables_beside(0))
+  alone = report_on(cables_beside(0))
   expect alone.starts_with("Chosen: 2 × B\n")
   expect alone.ends_with("2 × A      peak  has 160.00 and needs 190.00 (-15.79% headroom)\n")
 
-  expect answer(cables_beside(0.5)) == """
+  expect report_on(cables_beside(0.5)) == """
     No option is adequate.
 
     Ruled out  By    Because
@@ -66,7 +58,7 @@ test "a condition that only other columns read may be negative" {
   rows = [Row { cells: [:below(0)], factor: 1.25 }]
   columns: List<sizing.Column> = [:condition("ambient")]
   request.tables.push(Table { name: "cold", corrects: ["load"], columns, rows })
-  expect answer(request).starts_with("Chosen: 2 × A\n")
+  expect report_on(request).starts_with("Chosen: 2 × A\n")
 }
 
 test "a count that's missing or is a label disqualifies" {
@@ -77,14 +69,14 @@ test "a count that's missing or is a label disqualifies" {
     Map.of_pairs([("others", :label("-1"))])
   }
 
-  expect answer(request).count(`can't be looked up in table "grouping"`) == 2
+  expect report_on(request).count(`can't be looked up in table "grouping"`) == 2
 }
 
 // Asks for a pump. The table halves the size that its first row names.
 fn pumps_with(first: Str, second: sizing.Cell) -> Request {
   rows = [Row { cells: [:label(first)], factor: 0.5 }, Row { cells: [second], factor: 1 }]
   Request {
-    catalog: [size_of("P40", 40), size_of("P60", 60)],
+    catalog: [size_of("P40", [("load", 40)]), size_of("P60", [("load", 60)])],
     tables: [Table { name: "age", corrects: ["load"], columns: [:size_name], rows }],
     demands: [Demand { name: "peak", rating: "load", amount: 35 }],
   }
@@ -93,12 +85,12 @@ fn pumps_with(first: Str, second: sizing.Cell) -> Request {
 test "a misspelled size is refused if a catch-all row would apply in its place" {
   request = pumps_with("P4O", :anything)
   expect sizing.select(request) fails :unknown_size("age", 1, "P4O")
-  expect answer(request) == `row 1 of table "age" names "P4O", which isn't in the catalog`
-  expect answer(pumps_with("P40", :anything)).starts_with("Chosen: P60\n")
+  expect refusal(request) == `row 1 of table "age" names "P4O", which isn't in the catalog`
+  expect report_on(pumps_with("P40", :anything)).starts_with("Chosen: P60\n")
 }
 
 test "without a catch-all, a row may name a size that isn't in the catalog" {
-  report = answer(pumps_with("P4O", :label("P60")))
+  report = report_on(pumps_with("P4O", :label("P60")))
   expect report.starts_with("Chosen: P60\n")
   expect report.ends_with("P40        peak  outside table \"age\" (size = \"P40\")\n")
 }
@@ -119,5 +111,5 @@ test "a catch-all counts only in the label's own column" {
   var request = pumps_with("P4O", :label("P60"))
   request.tables[0].columns.push(each<sizing.Column>(:size_name, :condition("site")))
   for edit row in request.tables[0].rows { row.cells.push(:anything) }
-  expect answer(request).starts_with("Chosen: P60\n")
+  expect report_on(request).starts_with("Chosen: P60\n")
 }

@@ -1,17 +1,13 @@
 // Names and labels often come from files, so the text that people read can't trust them.
 
 import sizing { BadRequest, CatalogSize, Demand, Request, Row, Table }
+import ./helpers { refusal, size_of }
 
 fn pump_request(size: Str, demand: Str) -> Request {
   Request {
-    catalog: [CatalogSize { name: size, ratings: Map.of_pairs([("flow", 18)]) }],
+    catalog: [size_of(size, [("flow", 18)])],
     demands: [Demand { name: demand, rating: "flow", amount: 18 }],
   }
-}
-
-fn refusal(request: Request) -> Text {
-  _ = sizing.select(request) catch mistake { return "{mistake}" }
-  panic("the request has a mistake")
 }
 
 test "a size's name can't add a line to a report" {

@@ -3,10 +3,7 @@
 import sizing {
   Amount, CatalogSize, Demand, Figures, Limit, Preference, Request, Row, Table, Trial,
 }
-
-fn size_of(name: Str, ratings: [(Text, Amount)]) -> CatalogSize {
-  CatalogSize { name, ratings: Map.of_pairs(ratings) }
-}
+import ./helpers { chosen_for, report_on, size_of, story }
 
 fn pumps() -> Request {
   Request {
@@ -62,25 +59,11 @@ fn servers(most_power: Amount) -> Request {
   }
 }
 
-fn summary(trial: Trial) -> Text { "{trial.units} {trial.size} ({trial.governing().demand})" }
-
-// Lists the rejected options and then the chosen one, each with its governing demand.
-fn story(request: Request) -> Text {
-  selection = sizing.select(request)
-  "{selection.rejected.map(summary).join(", ")} => {selection.chosen.map(summary) else "nothing"}"
-}
-
-fn chosen_for(request: Request) -> Trial {
-  sizing.select(request).chosen else panic("an option is adequate")
-}
-
 // Shows a trial's governing figures, in the order of a report's row.
 fn figures(trial: Trial) -> Text {
   shown = Figures.of(trial.governing(), 2) else panic("it's rated")
   "{shown.corrected} {shown.capacity} {shown.required}"
 }
-
-fn report_on(request: Request) -> Text { sizing.report(sizing.select(request)) }
 
 test "no unit may be out unless the request says so" {
   request = Request { catalog: pumps().catalog, demands: pumps().demands, unit_counts: [1, 2, 3] }

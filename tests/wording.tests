@@ -1,6 +1,7 @@
 // A report has to say what it means to someone who can see nothing else.
 
 import sizing { Amount, CatalogSize, Demand, Figures, Places, Request, Row, Selection, Table }
+import ./helpers { report_on, size_of }
 
 fn select_from(sizes: [(Text, Amount)], amount: Amount) -> Selection {
   sizing.select(request_for(sizes, amount))
@@ -8,10 +9,7 @@ fn select_from(sizes: [(Text, Amount)], amount: Amount) -> Selection {
 
 fn request_for(sizes: [(Text, Amount)], amount: Amount) -> Request {
   Request {
-    catalog: sizes.map(((name, flow)) => CatalogSize {
-      name,
-      ratings: Map.of_pairs([("flow", flow)]),
-    }),
+    catalog: sizes.map(((name, flow)) => size_of(name, [("flow", flow)])),
     demands: [Demand { name: "peak", rating: "flow", amount, load: :shared }],
   }
 }
@@ -36,16 +34,18 @@ test "`Figures.of` keeps the places that were asked for" {
   expect "{shown.capacity} {shown.required}" == "0.00 0.01"
 }
 
-fn report_on(rating: Amount, amount: Amount, places: Places = 2) -> Text {
+fn report_on_one_size(rating: Amount, amount: Amount, places: Places = 2) -> Text {
   sizing.report(select_from([("A", rating)], amount), places)
 }
 
 test "a report adds the fewest places that will do" {
-  expect report_on(10.125, 10.125).contains("has 10.125 and needs 10.125 (0.00% headroom)")
-  expect report_on(10.1259, 10.1251).contains("has 10.1259 and needs 10.1251 (0.00% headroom)")
-  expect report_on(10.1259, 10.1251).ends_with("10.1259   10.1259   10.1251  0.0008     0.00%\n")
-  expect report_on(10.139, 10.121).contains("has 10.13 and needs 10.13 (0.17% headroom)")
-  expect report_on(10.5, 10.2, 0).contains("has 10.5 and needs 10.2 (2% headroom)")
+  expect report_on_one_size(10.125, 10.125).contains("has 10.125 and needs 10.125 (0.00% headroom)")
+  expect report_on_one_size(10.1259, 10.1251)
+    .contains("has 10.1259 and needs 10.1251 (0.00% headroom)")
+  expect report_on_one_size(10.1259, 10.1251)
+    .ends_with("10.1259   10.1259   10.1251  0.0008     0.00%\n")
+  expect report_on_one_size(10.139, 10.121).contains("has 10.13 and needs 10.13 (0.17% headroom)")
+  expect report_on_one_size(10.5, 10.2, 0).contains("has 10.5 and needs 10.2 (2% headroom)")
 }
 
 test "only a demand that's met and would look short gets more places, even in a rejected option" {
@@ -84,7 +84,7 @@ fn table_of(name: Str, factor: Amount) -> Table {
 
 fn twin_pumps_for(amount: Amount) -> Text {
   request = request_for([("P40", 40), ("2 × P40", 70)], amount)
-  sizing.report(sizing.select(Request { ..request, unit_counts: [1, 2] }))
+  report_on(Request { ..request, unit_counts: [1, 2] })
 }
 
 test "a size whose name has × in it is quoted" {
@@ -134,7 +134,7 @@ test "a report says so if no option is allowed" {
   expect sizing.report(select_from([], 15)) == nothing_allowed
 
   request.unit_counts = [1, 2]
-  expect sizing.report(sizing.select(request)).starts_with("No option is adequate.\n")
+  expect report_on(request).starts_with("No option is adequate.\n")
 }
 
 test "a report whose list was emptied still says that no option is adequate" {
@@ -157,7 +157,7 @@ test "a report that chooses nothing gives a reason that's true" (
     request.catalog[at].max_units = limit.map(most => sizing.Units(most))
   }
 
-  report = sizing.report(sizing.select(request))
+  report = report_on(request)
   if limits.all(limit => limit is some(most) and most < min(count, other_count)) {
     expect report == nothing_allowed
   } else {
