@@ -8,13 +8,13 @@ fn Table.at(self, conditions: [(Text, Value)], units: Units = 1, worse: Worse = 
   @look_up(Situation { conditions: Map.of_pairs(conditions), size, units }, worse)
 }
 
-fn table_of(take columns: List<Column>, take rows: List<Row>) -> Table {
+fn current_table(take columns: List<Column>, take rows: List<Row>) -> Table {
   Table { name: "test", corrects: ["current"], columns, rows }
 }
 
 // Returns a letter for each of five numbers around 10 and 20, which is x if the cell covers it.
 fn covered(cell: Cell) -> Text {
-  heat = table_of([:condition("heat")], [Row { cells: [cell], factor: 1 }])
+  heat = current_table([:condition("heat")], [Row { cells: [cell], factor: 1 }])
   probes: List<Number> = [9.999999, 10, 10.000001, 20, 20.000001]
   probes.map(n => if heat.at([("heat", :number(n))]) is :outside { "-" } else { "x" }).join("")
 }
@@ -33,7 +33,7 @@ test "each kind of cell includes just the ends that it says" {
 
 test "a label fits only if it's exactly the same" {
   column = each<Column>(:condition("insulation"), :property("insulation"), :size_name)
-  table = table_of([column], [Row { cells: [:label("PVC")], factor: 0.9 }])
+  table = current_table([column], [Row { cells: [:label("PVC")], factor: 0.9 }])
   label = each("PVC", "PVC-90", "PV", "uPVC", "pvc", " PVC", "PVC ", "P VC", "")
   values: Map<Text, Value> = Map.of_pairs([("insulation", :label(label))])
   size = CatalogSize { name: label, ratings: Map(), properties: values }
@@ -46,11 +46,11 @@ test "a condition is found only by its exact name, and never among the size's pr
   row = Row { cells: [:at_least(0)], factor: 0.9 }
   name = each("Heat", "heat ", "hea", "heat 2", "area")
   column = each<Column>(:condition(name), :units_plus(name), :property("heat"))
-  expect table_of([column], [row]).at([("heat", :number(1))]) == :undecided
+  expect current_table([column], [row]).at([("heat", :number(1))]) == :undecided
 }
 
 test "a gap between rows is outside the table, and where they overlap the lower factor counts" {
-  var heat = table_of(
+  var heat = current_table(
     [:condition("heat")],
     [
       Row { cells: [:between(-10, 30)], factor: 1.1 },
@@ -66,7 +66,7 @@ test "a gap between rows is outside the table, and where they overlap the lower 
 }
 
 test "where higher is worse, the highest factor of the rows that apply counts" {
-  var heat = table_of(
+  var heat = current_table(
     [:condition("heat")],
     [
       Row { cells: [:between(0, 40)], factor: 0.7 },
@@ -83,7 +83,7 @@ test "where higher is worse, the highest factor of the rows that apply counts" {
 }
 
 test "a table can depend on the size and on the number of units" {
-  crowding = table_of(
+  crowding = current_table(
     [:size_name, :property("area"), :units, :units_plus("others")],
     [
       Row { cells: [:label("M"), :exactly(16), :exactly(2), :exactly(5)], factor: 0.6 },
@@ -98,18 +98,18 @@ test "a table can depend on the size and on the number of units" {
 }
 
 test "units are added to the whole of a condition, with its fraction and its sign" {
-  crowding = table_of([:units_plus("others")], [Row { cells: [:between(1, 3)], factor: 0.8 }])
+  crowding = current_table([:units_plus("others")], [Row { cells: [:between(1, 3)], factor: 0.8 }])
   expect crowding.at([("others", :number(each(0, 1.5, 2)))]) == :factor(0.8)
   expect crowding.at([("others", :number(each(2.5, 2.000001, -0.000001, -1)))]) == :outside
 }
 
 test "units can't be added to a label" {
-  crowding = table_of([:units_plus("others")], [Row { cells: [:label("few")], factor: 0.9 }])
+  crowding = current_table([:units_plus("others")], [Row { cells: [:label("few")], factor: 0.9 }])
   expect crowding.at([("others", :label("few"))]) == :undecided
 }
 
 test "a condition is needed only where a row might turn on it" {
-  soil = table_of(
+  soil = current_table(
     [:condition("laid"), :condition("soil")],
     [
       Row { cells: [:label("in air"), :anything], factor: 1 },
@@ -125,8 +125,8 @@ test "a condition is needed only where a row might turn on it" {
   expect soil.at([("laid", :label("burried"))]) == :outside
 }
 
-expect table_of([], []).at([]) == :outside
-expect table_of([], [Row { cells: [], factor: 0.8 }]).at([]) == :factor(0.8)
+expect current_table([], []).at([]) == :outside
+expect current_table([], [Row { cells: [], factor: 0.8 }]).at([]) == :factor(0.8)
 
 test "what a table was asked is shown for every column, with all its digits" {
   conditions: Map<Text, Value> =
@@ -139,10 +139,11 @@ test "what a table was asked is shown for every column, with all its digits" {
 
   situation = Situation { conditions, size, units: 20 }
 
-  expect table_of([:condition("heat"), :condition("laid"), :property("area")], []).inputs(situation)
+  expect current_table([:condition("heat"), :condition("laid"), :property("area")], [])
+      .inputs(situation)
     == `heat = -0.000001, laid = " Air", area = 100`
-  expect table_of([:size_name, :units, :property("heat")], []).inputs(situation)
+  expect current_table([:size_name, :units, :property("heat")], []).inputs(situation)
     == `size = "M", units = 20, heat is missing`
-  expect table_of([:units_plus("heat"), :units_plus("laid")], []).inputs(situation)
+  expect current_table([:units_plus("heat"), :units_plus("laid")], []).inputs(situation)
     == "units + heat = 19.999999, units + laid isn't a number"
 }

@@ -12,7 +12,7 @@ fn pump_for(peak: Amount) -> Request {
 }
 
 // Has one row, which gives 1 for anything.
-fn table_of(name: Str, column: Column, rating: Str) -> Table {
+fn table_reading(name: Str, column: Column, rating: Str) -> Table {
   Table {
     name,
     corrects: [rating],
@@ -23,8 +23,8 @@ fn table_of(name: Str, column: Column, rating: Str) -> Table {
 
 fn pump_with_tables() -> Request {
   tables = [
-    table_of("heat", :condition("ambient"), "head"),
-    table_of("tray", :units_plus("others"), "flow"),
+    table_reading("heat", :condition("ambient"), "head"),
+    table_reading("tray", :units_plus("others"), "flow"),
   ]
   Request { ..pump_for(35), tables }
 }
@@ -95,7 +95,11 @@ test "a program can read the names as they were given, even if no option is allo
 }
 
 test "a column that reads a size's property doesn't use a condition of the same name" {
-  request = Request { ..pump_for(35), tables: [table_of("heat", :property("ambient"), "flow")] }
+  request = Request {
+    ..pump_for(35),
+    tables: [table_reading("heat", :property("ambient"), "flow")],
+  }
+
   expect report_on(request).ends_with("Conditions not used: \"ambient\", \"others\"\n")
 }
 

@@ -65,7 +65,7 @@ fn thirds(amount: Amount) -> Request {
   }
 }
 
-fn nothing_allowed(multiplier: Amount) -> Request {
+fn limit_of_zero(multiplier: Amount) -> Request {
   cap = Limit { name: "cap", rating: "r", amount: 0, multiplier, in_parallel: :on_each_unit }
   Request {
     catalog: [size_of("A", []), size_of("B", [("r", 0.000001)]), size_of("C", [("r", 0)])],
@@ -125,12 +125,12 @@ test "a quotient is compared exactly" {
 }
 
 test "only zero meets a limit of zero, and a missing rating never does" {
-  expect story(nothing_allowed(1)) == "1 A (cap), 1 B (cap) => 1 C (cap)"
-  expect story(nothing_allowed(0)) == "1 A (cap) => 1 B (cap)"
+  expect story(limit_of_zero(1)) == "1 A (cap), 1 B (cap) => 1 C (cap)"
+  expect story(limit_of_zero(0)) == "1 A (cap) => 1 B (cap)"
 }
 
 test "an option that comes to zero has no headroom, so another demand governs" {
-  var request = nothing_allowed(0)
+  var request = limit_of_zero(0)
   request.demands.push(Demand { name: "need", rating: "r", amount: 0.000001 })
   expect story(request) == "1 A (cap) => 1 B (need)"
   expect chosen_for(request).checks[0].headroom_percent() is none
@@ -257,7 +257,7 @@ test "a limit that's met gets the fewest places at which it doesn't read as exce
 }
 
 test "a report shows the least excess over zero, and no headroom for coming to zero" {
-  expect report_on(nothing_allowed(1)) == """
+  expect report_on(limit_of_zero(1)) == """
     Chosen: C
     Governing demand: cap, comes to 0.00 and is limited to 0.00
 
@@ -270,7 +270,7 @@ test "a report shows the least excess over zero, and no headroom for coming to z
 
     """
 
-  expect report_on(nothing_allowed(0)).contains("cap     limit: 0.000001 × 0  ")
+  expect report_on(limit_of_zero(0)).contains("cap     limit: 0.000001 × 0  ")
 }
 
 test "a disqualified size's row has only the limit's amount, rounded down" {

@@ -1,7 +1,7 @@
 // Requests that let one unit be out.
 
 import sizing {
-  Amount, CatalogSize, Demand, Figures, Limit, Preference, Request, Row, Table, Trial,
+  Amount, CatalogSize, Demand, Figures, Limit, Preference, Request, Row, Table, Trial, Units,
 }
 import ./helpers { chosen_for, report_on, size_of, story }
 
@@ -47,22 +47,41 @@ fn fans(air: Amount, factors: List<Amount> = [1, 0.9, 0.85, 0.8]) -> Request {
   }
 }
 
-// It takes two of S or one of L to do the work.
-fn servers(most_power: Amount) -> Request {
+fn three_fans(air: Amount, factors: List<Amount>) -> Request {
+  Request { ..fans(air, factors), unit_counts: [3] }
+}
+
+// Three of S do the work with one out, and draw 900 when they all run.
+fn servers(most_power: Amount, unit_counts: List<Units> = [3], work: Amount = 14) -> Request {
   power = Limit { name: "power", rating: "w", amount: most_power, in_parallel: :adds_up }
   Request {
-    catalog: [size_of("S", [("cpu", 8), ("w", 300)]), size_of("L", [("cpu", 16), ("w", 400)])],
-    demands: [Demand { name: "work", rating: "cpu", amount: 15, load: :shared }, power.as_demand()],
-    unit_counts: [2, 3],
-    prefer: :smallest_size,
+    catalog: [size_of("S", [("cpu", 8), ("w", 300)])],
+    demands: [
+      Demand { name: "work", rating: "cpu", amount: work, load: :shared },
+      power.as_demand(),
+    ],
+    unit_counts,
     one_unit_may_be_out: true,
   }
+}
+
+// It takes two of S or one of L to do the work.
+fn servers_of_two_sizes(most_power: Amount) -> Request {
+  var request = Request { ..servers(most_power, [2, 3], work: 15), prefer: :smallest_size }
+  request.catalog.push(size_of("L", [("cpu", 16), ("w", 400)]))
+  request
 }
 
 // Shows a trial's governing figures, in the order of a report's row.
 fn figures(trial: Trial) -> Text {
   shown = Figures.of(trial.governing(), 2) else panic("it's rated")
   "{shown.corrected} {shown.capacity} {shown.required}"
+}
+
+// Returns a demand's row in a report, with single spaces between its columns.
+fn row_in(report: Str, demand: Str) -> Text {
+  row = report.lines().first_where(line => line.starts_with("{demand} ")) else panic("it has a row")
+  row.words().list().join(" ")
 }
 
 test "no unit may be out unless the request says so" {
@@ -109,7 +128,7 @@ test "if no option is allowed, for whatever reason, the report is one line" {
 
 expect sizing.select(Request { ..pumps(), unit_counts: [] }) fails :no_unit_counts
 
-test "an option is all its units, and its figures are for one fewer" {
+test "an option is all its units, and its figures are for one fewer if that leaves less to spare" {
   expect story(pumps()) == "2 P40 (peak), 2 P60 (peak) => 2 P90 (peak)"
   expect figures(chosen_for(pumps())) == "90.00 90.00 70.00"
   expect chosen_for(pumps()).has_one_unit_out
@@ -138,7 +157,7 @@ test "a limit divides among the units that are left" {
   expect figures(chosen_for(cables())) == "14.91 10.00 7.46"
 }
 
-test "a table counts the units that are left" {
+test "a table counts the units that run, which are one fewer in the figures for one unit out" {
   expect story(fans(180)) == "2 F (vent) => 3 F (vent)"
   expect figures(sizing.select(fans(180)).rejected[0]) == "100.00 100.00 180.00"
   expect figures(chosen_for(fans(180))) == "90.00 180.00 180.00"
@@ -155,10 +174,10 @@ test "the largest count can lose a unit" {
 }
 
 test "an option is ruled out if it goes over a limit when all its units run" {
-  expect story(servers(900)) == "2 S (work) => 3 S (power)"
-  expect story(servers(899.999999)) == "2 S (work), 3 S (power) => 2 L (work)"
+  expect story(servers_of_two_sizes(900)) == "2 S (work) => 3 S (power)"
+  expect story(servers_of_two_sizes(899.999999)) == "2 S (work), 3 S (power) => 2 L (work)"
 
-  over = sizing.select(servers(899.999999)).rejected[1]
+  over = sizing.select(servers_of_two_sizes(899.999999)).rejected[1]
   expect not over.has_one_unit_out and figures(over) == "300.00 899.99 900.00"
 }
 
@@ -259,7 +278,7 @@ test "a disqualification doesn't say so, and an exact fit still gets its places"
 }
 
 test "a reason whose figures are for all the units says that they're running" {
-  expect report_on(servers(850)).ends_with("""
+  expect report_on(servers_of_two_sizes(850)).ends_with("""
     Ruled out  By     Because
     2 × S      work   has 8.00 and needs 15.00 (-46.67% headroom) with one unit out
     3 × S      power  comes to 900.00 and is limited to 850.00 (-5.56% headroom) with all units running
@@ -267,29 +286,8 @@ test "a reason whose figures are for all the units says that they're running" {
     """)
 }
 
-// Three of S do the work with one out, and draw 900 when they all run.
-fn rack(most_power: Amount, unit_counts: List<sizing.Units> = [3]) -> Request {
-  power = Limit { name: "power", rating: "w", amount: most_power, in_parallel: :adds_up }
-  Request {
-    catalog: [size_of("S", [("cpu", 8), ("w", 300)])],
-    demands: [Demand { name: "work", rating: "cpu", amount: 14, load: :shared }, power.as_demand()],
-    unit_counts,
-    one_unit_may_be_out: true,
-  }
-}
-
-fn three_fans(air: Amount, factors: List<Amount>) -> Request {
-  Request { ..fans(air, factors), unit_counts: [3] }
-}
-
-// Returns a demand's row in a report, with single spaces between its columns.
-fn row_in(report: Str, demand: Str) -> Text {
-  row = report.lines().first_where(line => line.starts_with("{demand} ")) else panic("it has a row")
-  row.words().list().join(" ")
-}
-
 test "a limit shows the headroom that's left when all the units run" {
-  report = report_on(rack(900))
+  report = report_on(servers(900))
   expect report.lines()[..2] == [
     "Chosen: 3 × S",
     "Governing demand: power, comes to 900.00 and is limited to 900.00 (0.00% headroom) with all units running",
@@ -299,23 +297,23 @@ test "a limit shows the headroom that's left when all the units run" {
 }
 
 test "a program can tell which way each demand's figures are for, and the option's" {
-  governed_by_power = chosen_for(rack(900))
+  governed_by_power = chosen_for(servers(900))
   expect governed_by_power.checks.map(check => check.has_one_unit_out) == [true, false]
   expect governed_by_power.one_unit_may_be_out and not governed_by_power.has_one_unit_out
 
-  governed_by_work = chosen_for(rack(1200))
+  governed_by_work = chosen_for(servers(1200))
   expect governed_by_work.checks.map(check => check.has_one_unit_out) == [true, false]
   expect governed_by_work.has_one_unit_out
 }
 
 test "each demand gets its own worse figures, whichever governs" {
-  report = report_on(rack(1200))
+  report = report_on(servers(1200))
   expect report.contains("work, has 16.00 and needs 14.00 (14.28% headroom) with one unit out\n")
   expect row_in(report, "power") == "power limit: 300 300.00 1200.00 900.00 300.00 33.33% 3 of 3"
 }
 
 test "an option that's ruled out gets the worse figures too" {
-  expect report_on(rack(500, [2, 3])) == """
+  expect report_on(servers(500, [2, 3])) == """
     No option is adequate.
 
     Ruled out  By     Because
@@ -324,7 +322,7 @@ test "an option that's ruled out gets the worse figures too" {
 
     """
 
-  expect report_on(rack(300, [2, 3])).lines()[3]
+  expect report_on(servers(300, [2, 3])).lines()[3]
     == "2 × S      power  comes to 600.00 and is limited to 300.00 (-50.00% headroom) with all units running"
 }
 
@@ -349,13 +347,13 @@ test "being disqualified when all the units run is worse than any figures with o
 test "what's spare decides, even where the headroom is the same both ways" {
   expect report_on(three_fans(0, [1, 0.9, 0.55]))
     .contains("vent, has 165.00 and needs 0.00 with all units running\n")
-  expect report_on(rack(0)).ends_with(
+  expect report_on(servers(0)).ends_with(
     "comes to 900.00 and is limited to 0.00 (-100.00% headroom) with all units running\n"
   )
 }
 
 test "each row says how many units it's for, even in a disqualified option's own report" {
-  request = Request { ..rack(500, [2]), catalog: [size_of("S", [("w", 300)])] }
+  request = Request { ..servers(500, [2]), catalog: [size_of("S", [("w", 300)])] }
   expect report_on(request).ends_with("2 × S      work  has no \"cpu\" rating\n")
   expect sizing.trial_report(sizing.select(request).rejected[0]) == """
     2 × S

@@ -69,7 +69,7 @@ test "an exact fit can need 14 places, and any more that were asked for are kept
   request.demands[0].margin_percent = 0.000001
 
   // These multiply to 1.00000001.
-  request.tables = [table_of("wear", 0.17), table_of("boost", 5.882353)]
+  request.tables = [constant_table("wear", 0.17), constant_table("boost", 5.882353)]
   selection = sizing.select(request)
   exact = "0.00000100000001"
   expect sizing.report(selection, each<Places>(0, 2, 13, 14))
@@ -78,7 +78,7 @@ test "an exact fit can need 14 places, and any more that were asked for are kept
   expect sizing.report(selection, 255).contains("has {padded} and needs {padded} (")
 }
 
-fn table_of(name: Str, factor: Amount) -> Table {
+fn constant_table(name: Str, factor: Amount) -> Table {
   Table { name, corrects: ["flow"], columns: [], rows: [Row { cells: [], factor }] }
 }
 
@@ -123,15 +123,15 @@ test "no two options print alike, though their names look like counts and quotes
   expect Set.of(rows.map(row => Text(row))).size == options
 }
 
-const nothing_allowed = "No option is allowed: the catalog is empty, or each size's max_units is below every unit count.\n"
+const no_option_line = "No option is allowed: the catalog is empty, or each size's max_units is below every unit count.\n"
 
 test "a report says so if no option is allowed" {
   var request = Request { ..request_for([("A", 10)], 15), unit_counts: [2] }
   request.catalog[0].max_units = 1
   selection = sizing.select(request)
   expect selection.chosen is none and selection.rejected.is_empty()
-  expect sizing.report(selection) == nothing_allowed
-  expect sizing.report(select_from([], 15)) == nothing_allowed
+  expect sizing.report(selection) == no_option_line
+  expect sizing.report(select_from([], 15)) == no_option_line
 
   request.unit_counts = [1, 2]
   expect report_on(request).starts_with("No option is adequate.\n")
@@ -159,7 +159,7 @@ test "a report that chooses nothing gives a reason that's true" (
 
   report = report_on(request)
   if limits.all(limit => limit is some(most) and most < min(count, other_count)) {
-    expect report == nothing_allowed
+    expect report == no_option_line
   } else {
     expect report.starts_with("No option is adequate.\n\nRuled out")
       and report.contains("needs 5.00")
