@@ -59,6 +59,29 @@ test "it does so if the rejected options are taken off" {
     == "No option is adequate.\n\nConditions not used: \"ambient\", \"others\"\n"
 }
 
+test "it does so if only some of them are taken off" {
+  var selection = sizing.select(Request {
+    catalog: [40, 60, 90].map(flow => size_of("P{flow}", [("flow", Amount(flow))])),
+    conditions: Map.of_pairs([("ambient", :number(30))]),
+    demands: [Demand { name: "peak", rating: "flow", amount: 70 }],
+  })
+
+  _ = selection.rejected.remove(0)
+  expect sizing.report(selection) == """
+    Chosen: P90
+    Governing demand: peak, has 90.00 and needs 70.00 (28.57% headroom)
+
+    Demand  Rating and corrections  Corrected  Capacity  Required  Spare  Headroom
+    peak    90                          90.00     90.00     70.00  20.00    28.57%
+
+    Ruled out  By    Because
+    P60        peak  has 60.00 and needs 70.00 (-14.29% headroom)
+
+    Conditions not used: "ambient"
+
+    """
+}
+
 test "an option's own report doesn't, and nor does the line for no allowed option" {
   expect sizing.trial_report(chosen_for(pump_for(35))).ends_with("5.00    14.28%\n")
   expect report_on(Request { ..pump_for(35), catalog: [] })

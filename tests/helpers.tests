@@ -25,3 +25,9 @@ pub fn refusal(request: Request) -> Text {
   _ = sizing.select(request) catch mistake { return "{mistake}" }
   panic("the request has a mistake")
 }
+
+// Returns a demand's row in a report, with single spaces between its columns.
+pub fn row_in(report: Str, demand: Str) -> Text {
+  row = report.lines().first_where(line => line.starts_with("{demand} ")) else panic("it has a row")
+  row.words().list().join(" ")
+}

@@ -136,6 +136,32 @@ test "an option that comes to zero has no headroom, so another demand governs" {
   expect chosen_for(request).checks[0].headroom_percent() is none
 }
 
+// Expects the first that's listed to govern, of a demand for "flow" and a limit of 12 on "w".
+fn expect_tie(w: Amount, peak: Amount, peak_reason: Str, power_reason: Str) {
+  power = Limit { name: "power", rating: "w", amount: 12, in_parallel: :on_each_unit }
+  var request = Request {
+    catalog: [size_of("A", [("flow", 12), ("w", w)])],
+    demands: [Demand { name: "peak", rating: "flow", amount: peak }, power.as_demand()],
+  }
+
+  expect report_on(request).lines()[1] == "Governing demand: peak, {peak_reason}"
+  request.demands.reverse()
+  expect report_on(request).lines()[1] == "Governing demand: power, {power_reason}"
+}
+
+test "of a demand and a limit with the same headroom, the first governs" {
+  expect_tie(
+    10,
+    10,
+    "has 12.00 and needs 10.00 (20.00% headroom)",
+    "comes to 10.00 and is limited to 12.00 (20.00% headroom)",
+  )
+}
+
+test "of a demand and a limit with no headroom to show, the first governs" {
+  expect_tie(0, 0, "has 12.00 and needs 0.00", "comes to 0.00 and is limited to 12.00")
+}
+
 test "conditions outside a table disqualify a size, which then comes to no figure" {
   expect story(cables(heat: 95)) == "1 C50 (drop), 1 C70 (drop), 1 C95 (drop) => nothing"
 

@@ -1,9 +1,10 @@
 // Requests that let one unit be out.
 
 import sizing {
-  Amount, CatalogSize, Demand, Figures, Limit, Preference, Request, Row, Table, Trial, Units,
+  Amount, CatalogSize, Demand, Figures, Limit, Number, Preference, Request, Row, Table, Trial,
+  Units,
 }
-import ./helpers { chosen_for, report_on, size_of, story }
+import ./helpers { chosen_for, refusal, report_on, row_in, size_of, story }
 
 fn pumps() -> Request {
   Request {
@@ -34,7 +35,7 @@ fn cables() -> Request {
 // The factors are for exactly one fan, two fans, and so on.
 fn fans(air: Amount, factors: List<Amount> = [1, 0.9, 0.85, 0.8]) -> Request {
   rows = List.filled_by(factors.size, at => Row {
-    cells: [:exactly(sizing.Number(at + 1))],
+    cells: [:exactly(Number(at + 1))],
     factor: factors[at],
   })
 
@@ -76,12 +77,6 @@ fn servers_of_two_sizes(most_power: Amount) -> Request {
 fn figures(trial: Trial) -> Text {
   shown = Figures.of(trial.governing(), 2) else panic("it's rated")
   "{shown.corrected} {shown.capacity} {shown.required}"
-}
-
-// Returns a demand's row in a report, with single spaces between its columns.
-fn row_in(report: Str, demand: Str) -> Text {
-  row = report.lines().first_where(line => line.starts_with("{demand} ")) else panic("it has a row")
-  row.words().list().join(" ")
 }
 
 test "no unit may be out unless the request says so" {
@@ -364,4 +359,80 @@ test "each row says how many units it's for, even in a disqualified option's own
     power   limit: 300                 300.00    500.00    600.00  -100.00   -16.67%   2 of 2
 
     """
+}
+
+// Three fans share a tray with some others. The table has rows only for three and for four in all.
+fn fans_beside(others: Number) -> Request {
+  rows = [Row { cells: [:exactly(3)], factor: 0.8 }, Row { cells: [:exactly(4)], factor: 0.5 }]
+  Request {
+    ..three_fans(140, []),
+    tables: [Table { name: "tray", corrects: ["air"], columns: [:units_plus("others")], rows }],
+    conditions: Map.of_pairs([("others", :number(others))]),
+  }
+}
+
+test "a table adds its condition to the units that run" {
+  report = report_on(fans_beside(1))
+  expect report.lines()[..2] == [
+    "Chosen: 3 × F",
+    "Governing demand: vent, has 150.00 and needs 140.00 (7.14% headroom) with all units running",
+  ]
+  expect row_in(report, "vent") == "vent 100 × 0.5 (tray) 50.00 150.00 140.00 10.00 7.14% 3 of 3"
+}
+
+// Expects three fans to be ruled out for this reason, with a row that's for two of them.
+fn expect_two_fans_disqualified(request: Request, reason: Str) {
+  expect story(request) == "3 F (vent) => nothing"
+  expect report_on(request).ends_with("3 × F      vent  {reason}\n")
+  expect row_in(sizing.trial_report(sizing.select(request).rejected[0]), "vent")
+    == "vent {reason} - - 140.00 - - 2 of 3"
+}
+
+test "being outside a table with one unit out is what's shown, whether or not all are inside it" {
+  expect_two_fans_disqualified(fans_beside(0), `outside table "tray" (units + others = 2)`)
+  expect_two_fans_disqualified(fans_beside(5), `outside table "tray" (units + others = 7)`)
+}
+
+test "a table that disqualifies with one unit out is named before an earlier one for all running" {
+  tables = [("a", 2), ("b", 3)].map(((name, count)) => Table {
+    name,
+    corrects: ["air"],
+    columns: [:units],
+    rows: [Row { cells: [:exactly(Number(count))], factor: 1 }],
+  })
+
+  request = Request { ..three_fans(140, []), tables }
+  expect_two_fans_disqualified(request, `outside table "b" (units = 2)`)
+}
+
+test "a limit that's just met with all running gets the places that it needs" {
+  report = report_on(Request {
+    catalog: [size_of("S", [("w", 3.375)])],
+    demands: [
+      Limit { name: "power", rating: "w", amount: 10.125, in_parallel: :adds_up }.as_demand(),
+    ],
+    unit_counts: [3],
+    one_unit_may_be_out: true,
+  })
+
+  expect report.lines()[..2] == [
+    "Chosen: 3 × S",
+    "Governing demand: power, comes to 10.125 and is limited to 10.125 (0.00% headroom) with all units running",
+  ]
+  expect row_in(report, "power") == "power limit: 3.375 3.375 10.125 10.125 0.000 0.00% 3 of 3"
+}
+
+test "an empty range in a later table is named before a negative count in an earlier one" {
+  var request = fans_beside(-1)
+  expect refusal(request) == `table "tray" adds "others" to the units, but it's below zero`
+
+  rows = [Row { cells: [:between(6, 5)], factor: 1 }]
+  request.tables.push(Table {
+    name: "age",
+    corrects: ["air"],
+    columns: [:condition("years")],
+    rows,
+  })
+
+  expect refusal(request) == `row 1 of table "age" has a range with nothing in it`
 }

@@ -144,6 +144,12 @@ test "a report whose list was emptied still says that no option is adequate" {
     == "No option is adequate.\n"
 }
 
+test "a report that lists options never says that none is allowed, whatever a caller sets" {
+  selection = select_from([("P40", 40)], 50)
+  expect sizing.report(Selection { ..selection, no_option_is_allowed: true })
+    == sizing.report(selection)
+}
+
 type FewUnits = Int where 1 <= it <= 4
 
 test "a report that chooses nothing gives a reason that's true" (
