@@ -106,16 +106,26 @@ fn Fraction.shown(self, places: Places, up: Bool = false) -> Text {
   if steps.negative { "-{text}" } else { text }
 }
 
-// `has` is the corrected figure, combined over the units.
-data Working { nominal: Amount, factors: List<(Text, Amount)>, corrected: Fraction, has: Fraction }
+// `combined` is the corrected figure for all the units together.
+data Working {
+  nominal: Amount,
+  multiplier: Amount,
+  factors: List<(Text, Amount)>,
+  corrected: Fraction,
+  combined: Fraction,
+}
 
-fn multiplier_of(demand: Demand) -> Amount { demand.limit?.multiplier else 1 }
+// What a figure is multiplied by to add this demand's margin.
+fn margin_of(demand: Demand) -> Fraction {
+  fraction(1).plus(fraction_of(demand.margin_percent).times(fraction(1, 100)))
+}
 
 // Fails with the reason if the size is disqualified.
 fn working(demand: Demand, request: Request, size: CatalogSize, units: Int) -> Working {
   nominal = size.ratings.get(demand.rating) else fail Fault.no_rating(demand.rating)
+  multiplier = demand.limit?.multiplier else 1
   var factors = List<(Text, Amount)>()
-  var corrected = fraction_of(nominal).times(fraction_of(multiplier_of(demand)))
+  var corrected = fraction_of(nominal).times(fraction_of(multiplier))
   for table in request.tables.filter(table => table.corrects.has(demand.rating)) {
     inputs = inputs_of(table, request, size, units)
     var found = List<Amount>()
@@ -141,14 +151,14 @@ fn working(demand: Demand, request: Request, size: CatalogSize, units: Int) -> W
     else => fraction(1)
   }
 
-  Working { nominal, factors, corrected, has: corrected.times(scale) }
+  Working { nominal, multiplier, factors, corrected, combined: corrected.times(scale) }
 }
 
 // All that a caller can learn about one check. `figures` is in the order of a report's columns.
 // `widened` is what a report shows in their place, if they'd make a demand that's met look short.
 data Finding {
   demand: Text,
-  is_limit: Bool = false,
+  is_limit: Bool,
   passes: Bool,
   basis: Basis,
   figures: List<Text>,
@@ -157,16 +167,6 @@ data Finding {
 }
 
 fn Finding.reported(self) -> List<Text> { @widened else @figures }
-
-// Lists the corrected rating, the capacity, what's required and what's spare.
-fn amounts_shown(found: Working, needs: Fraction, places: Places) -> List<Text> {
-  [
-    found.corrected.shown(places),
-    found.has.shown(places),
-    needs.shown(places, up: true),
-    found.has.plus(needs.negated()).shown(places),
-  ]
-}
 
 // Compares the capacity with what's required as a reader would, by their digits.
 fn reads_short(figures: [Text]) -> Bool {
@@ -177,86 +177,59 @@ type Basis =
   | rated(nominal: Amount, multiplier: Amount, factors: List<(Text, Amount)>)
   | disqualified(Fault)
 
+// The numbers of one check. A limit has its amount, and needs what the option comes to.
+data Sides { is_limit: Bool, corrected: Fraction, has: Fraction, needs: Fraction }
+
+// Lists the corrected rating, the capacity, what's required and what's spare.
+fn Sides.shown(self, places: Places) -> List<Text> {
+  [
+    @corrected.shown(places, up: @is_limit),
+    @has.shown(places),
+    @needs.shown(places, up: true),
+    @has.plus(@needs.negated()).shown(places),
+  ]
+}
+
 // Also returns what the option has as a multiple of what it needs, if it needs anything. That's -1
 // if it's disqualified, which is less than any shortfall.
-fn finding_on(
+fn modeled_finding(
   demand: Demand,
   request: Request,
   size: CatalogSize,
   units: Int,
   places: Places,
 ) -> (Finding, Fraction?) {
+  is_limit = demand.limit is not none
   amount = fraction_of(demand.amount)
-  needs = amount.plus(amount.times(fraction_of(demand.margin_percent)).times(fraction(1, 100)))
-  required = needs.shown(places, up: true)
   found = working(demand, request, size, units) catch fault {
+    figures: List<Text> = if is_limit {
+      ["-", amount.shown(places), "-", "-", "-"]
+    } else {
+      ["-", "-", amount.times(margin_of(demand)).shown(places, up: true), "-", "-"]
+    }
+
     basis: Basis = :disqualified(fault)
-    figures: List<Text> = ["-", "-", required, "-", "-"]
-    return (Finding { demand: demand.name, passes: false, basis, figures }, fraction(-1))
+    return (Finding { demand: demand.name, is_limit, passes: false, basis, figures }, fraction(-1))
   }
 
-  multiple: Fraction? = if demand.amount > 0 { found.has.times(needs.inverse()) } else { none }
+  has = if is_limit { amount } else { found.combined }
+  needs = margin_of(demand).times(if is_limit { found.combined } else { amount })
+  sides = Sides { is_limit, corrected: found.corrected, has, needs }
+  multiple: Fraction? = if needs.top.is_zero() { none } else { has.times(needs.inverse()) }
   headroom = multiple.map(times => times.plus(fraction(-1)).times(fraction(100)))
   percent: List<Text> = [headroom.map(exact => "{exact.shown(places)}%") else "-"]
   var finding = Finding {
     demand: demand.name,
-    passes: not found.has.is_below(needs),
-    basis: :rated(found.nominal, 1, found.factors),
-    figures: amounts_shown(found, needs, places) + percent,
+    is_limit,
+    passes: not has.is_below(needs),
+    basis: :rated(found.nominal, found.multiplier, found.factors),
+    figures: sides.shown(places) + percent,
   }
 
   var more = places
   while finding.passes and reads_short(finding.reported()) {
     more += 1
-    finding.widened = amounts_shown(found, needs, more) + percent
-  }
-
-  (finding, multiple)
-}
-
-// Lists the corrected figure, the amount, what the option comes to and what's spare.
-fn limit_shown(found: Working, comes_to: Fraction, most: Fraction, places: Places) -> List<Text> {
-  [
-    found.corrected.shown(places, up: true),
-    most.shown(places),
-    comes_to.shown(places, up: true),
-    most.plus(comes_to.negated()).shown(places),
-  ]
-}
-
-// The same for a limit. The multiple is how many times over the option would fit within it.
-fn finding_on_limit(
-  limit: Demand,
-  request: Request,
-  size: CatalogSize,
-  units: Int,
-  places: Places,
-) -> (Finding, Fraction?) {
-  most = fraction_of(limit.amount)
-  found = working(limit, request, size, units) catch fault {
-    basis: Basis = :disqualified(fault)
-    figures: List<Text> = ["-", most.shown(places), "-", "-", "-"]
-    finding = Finding { demand: limit.name, is_limit: true, passes: false, basis, figures }
-    return (finding, fraction(-1))
-  }
-
-  margin = found.has.times(fraction_of(limit.margin_percent)).times(fraction(1, 100))
-  comes_to = found.has.plus(margin)
-  multiple: Fraction? = if comes_to.top.is_zero() { none } else { most.times(comes_to.inverse()) }
-  headroom = multiple.map(times => times.plus(fraction(-1)).times(fraction(100)))
-  percent: List<Text> = [headroom.map(exact => "{exact.shown(places)}%") else "-"]
-  var finding = Finding {
-    demand: limit.name,
-    is_limit: true,
-    passes: not most.is_below(comes_to),
-    basis: :rated(found.nominal, multiplier_of(limit), found.factors),
-    figures: limit_shown(found, comes_to, most, places) + percent,
-  }
-
-  var more = places
-  while finding.passes and reads_short(finding.reported()) {
-    more += 1
-    finding.widened = limit_shown(found, comes_to, most, more) + percent
+    finding.widened = sides.shown(more) + percent
   }
 
   (finding, multiple)
@@ -273,31 +246,21 @@ data Verdict {
   governing: Finding,
 }
 
-fn finding_with(
-  demand: Demand,
-  request: Request,
-  size: CatalogSize,
-  units: Int,
-  places: Places,
-) -> (Finding, Fraction?) {
-  if demand.limit is none { return finding_on(demand, request, size, units, places) }
-  finding_on_limit(demand, request, size, units, places)
-}
-
 // The amount and the margin are the same both ways, so a demand has less to spare where it has
 // less, and a limit where the option comes to more.
 fn is_worse_with_all(demand: Demand, request: Request, size: CatalogSize, units: Int) -> Bool {
   rest = working(demand, request, size, units - 1) catch _ { return false }
   all = working(demand, request, size, units) catch _ { return true }
-  if demand.limit is none { all.has.is_below(rest.has) } else { rest.has.is_below(all.has) }
+  if demand.limit is none { return all.combined.is_below(rest.combined) }
+  rest.combined.is_below(all.combined)
 }
 
-fn verdict_on(request: Request, position: Size, units: Int, places: Places) -> Verdict {
+fn modeled_verdict(request: Request, position: Size, units: Int, places: Places) -> Verdict {
   size = request.catalog[position]
   var findings = List<Finding>(), governing_at = 0, least: Fraction? = none
   for at, demand in request.demands {
     is_out = request.one_unit_may_be_out and not is_worse_with_all(demand, request, size, units)
-    (finding, multiple) = finding_with(demand, request, size, units - Int(is_out), places)
+    (finding, multiple) = modeled_finding(demand, request, size, units - Int(is_out), places)
     findings.push(Finding { ..finding, has_one_unit_out: is_out })
     if multiple is some(times) and (least.map(so_far => times.is_below(so_far)) else true) {
       least = times
@@ -318,13 +281,13 @@ fn verdict_on(request: Request, position: Size, units: Int, places: Places) -> V
   }
 }
 
-fn modeled(request: Request, places: Places) -> List<Verdict> {
+fn modeled_verdicts(request: Request, places: Places) -> List<Verdict> {
   var verdicts = List<Verdict>()
   for position, size in request.catalog {
     for units in Set.of(request.unit_counts).keys().sorted() {
       if units > (size.max_units else units) { continue }
       if request.one_unit_may_be_out and units == 1 { continue }
-      verdicts.push(verdict_on(request, position, units, places))
+      verdicts.push(modeled_verdict(request, position, units, places))
     }
   }
 
@@ -333,7 +296,7 @@ fn modeled(request: Request, places: Places) -> List<Verdict> {
   verdicts
 }
 
-fn finding_of(check: Check, places: Places) -> Finding {
+fn actual_finding(check: Check, places: Places) -> Finding {
   basis: Basis = match check.outcome {
     :rated(rating) => :rated(
       rating.nominal,
@@ -367,7 +330,7 @@ fn finding_of(check: Check, places: Places) -> Finding {
   }
 }
 
-fn verdict_of(trial: Trial, places: Places) -> Verdict {
+fn actual_verdict(trial: Trial, places: Places) -> Verdict {
   Verdict {
     size: trial.size,
     position: trial.position,
@@ -375,8 +338,8 @@ fn verdict_of(trial: Trial, places: Places) -> Verdict {
     one_unit_may_be_out: trial.one_unit_may_be_out,
     has_one_unit_out: trial.has_one_unit_out,
     is_adequate: trial.is_adequate(),
-    findings: trial.checks.map(check => finding_of(check, places)),
-    governing: finding_of(trial.governing(), places),
+    findings: trial.checks.map(check => actual_finding(check, places)),
+    governing: actual_finding(trial.governing(), places),
   }
 }
 
@@ -425,7 +388,7 @@ fn reason_text(verdict: Verdict) -> Text {
   if headroom == "-" { "{comparison}{out}" } else { "{comparison} ({headroom} headroom){out}" }
 }
 
-fn trial_text(verdict: Verdict) -> Text {
+fn modeled_trial_report(verdict: Verdict) -> Text {
   var rows: List<List<Text>> = [
     ["Demand", "Rating and corrections", "Corrected", "Capacity", "Required", "Spare", "Headroom"],
   ]
@@ -448,7 +411,7 @@ fn trial_text(verdict: Verdict) -> Text {
   "{option_text(verdict)}\n{governing}\n\n{table}"
 }
 
-fn unused_in(request: Request) -> List<Text> {
+fn modeled_unused(request: Request) -> List<Text> {
   var names = request.conditions.keys()
   for demand in request.demands {
     for table in request.tables.filter(table => table.corrects.has(demand.rating)) {
@@ -460,7 +423,7 @@ fn unused_in(request: Request) -> List<Text> {
   names.sorted_by(name => name.char_list().map(c => Int(c)))
 }
 
-fn selection_text(request: Request, verdicts: [Verdict]) -> Text {
+fn modeled_report(request: Request, verdicts: [Verdict]) -> Text {
   if verdicts.is_empty() and request.one_unit_may_be_out {
     return "No option is allowed: one unit may be out, and no size is allowed a count above 1.\n"
   }
@@ -473,14 +436,14 @@ fn selection_text(request: Request, verdicts: [Verdict]) -> Text {
   var rows: List<List<Text>> = [["Ruled out", "By", "Because"]]
   for verdict in verdicts {
     if verdict.is_adequate {
-      text = "Chosen: {trial_text(verdict)}"
+      text = "Chosen: {modeled_trial_report(verdict)}"
     } else {
       rows.push([option_text(verdict), verdict.governing.demand, reason_text(verdict)])
     }
   }
 
   if rows.size > 1 { text.add("\n{unicode.format_table(rows, [])}") }
-  unused = unused_in(request)
+  unused = modeled_unused(request)
   if unused.size > 0 {
     text.add("\nConditions not used: \"{unused.join("\", \"")}\"\n")
   }
@@ -531,19 +494,19 @@ fn without_mistakes(seed: u64, request: Request) -> Request {
 
 // Compares the answer to a request, and the reports of it, with the model's, which it returns.
 fn compare(seed: u64, request: Request, places: Places) -> List<Verdict> {
-  verdicts = modeled(request, places)
+  verdicts = modeled_verdicts(request, places)
   selection = sizing.select(request)
   var trials = copy selection.rejected
   if selection.chosen is some(chosen) { trials.push(chosen) }
-  expect (seed, trials.map(trial => verdict_of(trial, places)))
+  expect (seed, trials.map(trial => actual_verdict(trial, places)))
     == (seed, verdicts.map(verdict => verdict.unwidened()))
   expect (selection.chosen is not none) == verdicts.any(verdict => verdict.is_adequate)
-  expect (seed, selection.unused_conditions) == (seed, unused_in(request))
+  expect (seed, selection.unused_conditions) == (seed, modeled_unused(request))
   expect (seed, selection.no_option_is_allowed) == (seed, verdicts.is_empty())
 
-  expect sizing.report(selection, places) == selection_text(request, verdicts)
+  expect sizing.report(selection, places) == modeled_report(request, verdicts)
   for at, trial in trials {
-    expect sizing.trial_report(trial, places) == trial_text(verdicts[at])
+    expect sizing.trial_report(trial, places) == modeled_trial_report(verdicts[at])
   }
 
   verdicts
@@ -637,31 +600,66 @@ test "the package agrees with the model on small whole numbers, which often tie"
   expect chosen_later > 500 and exact_fits > 50
 }
 
-// Moves some demands to the most that one option can meet, or a millionth beyond it.
-fn tighten(edit request: Request, edit rng: Rng) {
+type Kind = plain | limit
+
+// Moves most demands of one kind to the strictest amount that one option meets, or a millionth
+// beyond it.
+fn tighten(edit request: Request, edit rng: Rng, kind: Kind) {
   size = pick(edit rng, request.catalog)
   units = pick(edit rng, request.unit_counts)
   for at in 0..request.demands.size {
     demand = request.demands[at]
+    if (demand.limit is none) != (kind is :plain) { continue }
     found = working(demand, request, size, units) catch _ { continue }
-    margin = fraction(1).plus(fraction_of(demand.margin_percent).times(fraction(1, 100)))
-    most = Number.read(found.has.times(margin.inverse()).shown(6)) else continue
-    if rng.chance(0.3) { continue }
-    request.demands[at].amount = Amount(most + pick<Number>(edit rng, [0, 0, 0.000001]))
+    strictest = Number.read(match kind {
+      :plain => found.combined.times(margin_of(demand).inverse()).shown(6)
+      :limit => found.combined.times(margin_of(demand)).shown(6, up: true)
+    }) else continue
+
+    if rng.chance(if kind is :plain { 0.3 } else { 0.2 }) { continue }
+    beyond = pick<Number>(edit rng, [0, 0, 0.000001])
+    amount = if kind is :plain { strictest + beyond } else { strictest - beyond }
+    request.demands[at].amount = Amount.of(amount) else continue
   }
 }
 
-fn compare_awkward(seed: u64) -> List<Verdict> {
+// What an awkward request is given, besides its plain demands.
+type Extra = nothing | limits | one_unit_out
+
+// Returns the model's verdicts on an awkward request, which is often a close call.
+fn compare_awkward(seed: u64, extra: Extra) -> List<Verdict> {
   var rng = random.new(seed)
   var request = without_mistakes(seed, awkward.request(edit rng))
-  if rng.chance(0.5) { tighten(edit request, edit rng) }
+  if rng.chance(if extra is :one_unit_out { 0.7 } else { 0.5 }) {
+    tighten(edit request, edit rng, :plain)
+  }
+
+  match extra {
+    :nothing => {}
+    :limits => {
+      largest = Amount(Number.units(Int.max_value()))
+      make_limits(edit request, edit rng, [0, 0.000001, 0.123456, 0.999999, 1, 1, 21.6, largest])
+      if rng.chance(0.7) { tighten(edit request, edit rng, :limit) }
+    }
+    :one_unit_out => {
+      if rng.chance(0.5) {
+        make_limits(edit request, edit rng, [0, 0.000001, 0.999999, 1, 21.6])
+        tighten(edit request, edit rng, :limit)
+      }
+
+      // A unit is added to each count after the tightening, so what's left is a close call.
+      request.unit_counts += request.unit_counts.map(units => Units(units + 1))
+      request.one_unit_may_be_out = true
+    }
+  }
+
   compare(seed, request, pick<Places>(edit rng, [0, 1, 2, 3, 6, 9, 50]))
 }
 
 test "the package agrees with the model on awkward requests" {
   var seen = Map<Text, Int>()
   for seed in 0..5000 {
-    for at, verdict in compare_awkward(u64(seed)) {
+    for at, verdict in compare_awkward(u64(seed), :nothing) {
       if verdict.is_adequate and at > 0 { seen.increment("chosen later") }
       if verdict.is_adequate and verdict.units > 1 { seen.increment("chosen in parallel") }
       if verdict.governing.widened is not none { seen.increment("needs more places") }
@@ -684,7 +682,9 @@ test "the package agrees with the model on awkward requests" {
 }
 
 // `stet test --for 5m` goes on to new requests here.
-test "the package agrees with the model on any seed" (seed: u64) { _ = compare_awkward(seed) }
+test "the package agrees with the model on any seed" (seed: u64) {
+  _ = compare_awkward(seed, :nothing)
+}
 
 // Turns most of a request's demands into limits.
 fn make_limits(edit request: Request, edit rng: Rng, multipliers: [Amount]) {
@@ -725,35 +725,10 @@ test "the package agrees with the model on limits in small whole numbers" {
   expect seen.size == 5 and seen.all((_, count) => count > 50)
 }
 
-// Moves some limits to the least that one option stays within, or a millionth below it.
-fn tighten_limits(edit request: Request, edit rng: Rng) {
-  size = pick(edit rng, request.catalog)
-  units = pick(edit rng, request.unit_counts)
-  for at in 0..request.demands.size {
-    limit = request.demands[at]
-    if limit.limit is none or rng.chance(0.2) { continue }
-    found = working(limit, request, size, units) catch _ { continue }
-    margin = fraction(1).plus(fraction_of(limit.margin_percent).times(fraction(1, 100)))
-    least = Number.read(found.has.times(margin).shown(6, up: true)) else continue
-    amount = Amount.of(least - pick<Number>(edit rng, [0, 0, 0.000001])) else continue
-    request.demands[at].amount = amount
-  }
-}
-
-fn compare_awkward_limits(seed: u64) -> List<Verdict> {
-  var rng = random.new(seed)
-  var request = without_mistakes(seed, awkward.request(edit rng))
-  if rng.chance(0.5) { tighten(edit request, edit rng) }
-  largest = Amount(Number.units(Int.max_value()))
-  make_limits(edit request, edit rng, [0, 0.000001, 0.123456, 0.999999, 1, 1, 21.6, largest])
-  if rng.chance(0.7) { tighten_limits(edit request, edit rng) }
-  compare(seed, request, pick<Places>(edit rng, [0, 1, 2, 3, 6, 9, 50]))
-}
-
 test "the package agrees with the model on awkward limits" {
   var seen = Map<Text, Int>()
   for seed in 0..5000 {
-    for at, verdict in compare_awkward_limits(u64(seed)) {
+    for at, verdict in compare_awkward(u64(seed), :limits) {
       limit = verdict.governing
       if not limit.is_limit { continue }
       if verdict.is_adequate and at > 0 { seen.increment("chosen later") }
@@ -769,7 +744,7 @@ test "the package agrees with the model on awkward limits" {
 }
 
 test "the package agrees with the model on limits from any seed" (seed: u64) {
-  _ = compare_awkward_limits(seed)
+  _ = compare_awkward(seed, :limits)
 }
 
 // Gives each count its own factor, up to some count, so that one more unit often does harm.
@@ -833,7 +808,7 @@ test "where one unit may be out, each row's figures are right for the units that
         expect (seed, words.last_items(2).join(" ")) == (seed, "of {trial.units}")
 
         running = words[words.size - 3].to_int() else panic("a count comes before \"of\"")
-        (finding, _) = finding_with(demand, request, request.catalog[trial.position], running, 2)
+        (finding, _) = modeled_finding(demand, request, request.catalog[trial.position], running, 2)
         expect (seed, words.last_items(8)[..5].join(" ")) == (seed, finding.reported().join(" "))
         counts_named.add((running, trial.units))
       }
@@ -843,25 +818,10 @@ test "where one unit may be out, each row's figures are right for the units that
   expect counts_named.keys().sorted() == [(1, 2), (2, 2), (2, 3), (3, 3), (3, 4), (4, 4)]
 }
 
-// Tightens the request first, and then adds a unit to each count, so what's left is a close call.
-fn compare_awkward_one_out(seed: u64) -> List<Verdict> {
-  var rng = random.new(seed)
-  var request = without_mistakes(seed, awkward.request(edit rng))
-  if rng.chance(0.7) { tighten(edit request, edit rng) }
-  if rng.chance(0.5) {
-    make_limits(edit request, edit rng, [0, 0.000001, 0.999999, 1, 21.6])
-    tighten_limits(edit request, edit rng)
-  }
-
-  request.unit_counts += request.unit_counts.map(units => Units(units + 1))
-  request.one_unit_may_be_out = true
-  compare(seed, request, pick<Places>(edit rng, [0, 1, 2, 3, 6, 9, 50]))
-}
-
 test "the package agrees with the model on awkward requests with one unit out" {
   var seen = Map<Text, Int>()
   for seed in 0..2500 {
-    for at, verdict in compare_awkward_one_out(u64(seed)) {
+    for at, verdict in compare_awkward(u64(seed), :one_unit_out) {
       if verdict.is_adequate and at > 0 { seen.increment("chosen later") }
       if not verdict.has_one_unit_out and not verdict.is_adequate {
         seen.increment("ruled out when all run")
@@ -878,7 +838,7 @@ test "the package agrees with the model on awkward requests with one unit out" {
 }
 
 test "the package agrees with the model on one unit out from any seed" (seed: u64) {
-  _ = compare_awkward_one_out(seed)
+  _ = compare_awkward(seed, :one_unit_out)
 }
 
 // Misspells a size's name wherever one column has it.
