@@ -5,6 +5,7 @@ pub module
 
 import ./src/catalog
 import ./src/checks
+import ./src/demands
 import ./src/figures
 import ./src/numbers
 import ./src/reports
@@ -28,11 +29,12 @@ pub type Column = tables.Column
 pub type Row = tables.Row
 pub type Cell = tables.Cell
 
-pub type Demand = checks.Demand
-pub type Load = checks.Load
-pub type Limit = checks.Limit
-pub type LimitTerms = checks.LimitTerms
-pub type InParallel = checks.InParallel
+pub type Demand = demands.Demand
+pub type Load = demands.Load
+pub type Limit = demands.Limit
+pub type LimitTerms = demands.LimitTerms
+pub type InParallel = demands.InParallel
+
 pub type Check = checks.Check
 pub type Outcome = checks.Outcome
 pub type Rating = checks.Rating

@@ -1,7 +1,7 @@
 // A check's numbers, rounded for people to read. No decision is made from these.
 
 import big
-import ./checks { Check, limit_places, required_places }
+import ./checks { Check }
 import ./numbers { Exact, Places, Rounded }
 
 // What's required is rounded up, as is a limit's corrected figure, and everything else down. So a
@@ -74,11 +74,28 @@ pub fn Figures.of(check: Check, places: Places) -> Figures? {
   figures
 }
 
+// What a plain demand requires has an amount's six places, a margin's six, and two more for the
+// percentage.
+const required_places = 14
+
+// A limit's capacity is just an amount.
+const limit_places = 6
+
+// Whether the side of a check that the caller gave can be written exactly with that many places.
+internal spec fn has_a_decimal_side(check: Check) -> Bool {
+  if check.limit is none {
+    return check.required.bottom() == big.power(10, required_places)
+  }
+
+  :rated(rating) = check.outcome else return true
+  rating.capacity.bottom() == big.power(10, limit_places)
+}
+
 // Returns the figures that a report shows. If a check passes but would look short, all but the
 // headroom get the fewest extra places at which it doesn't.
 internal fn Figures.for_report(check: Check, places: Places) -> Figures {
   require check.outcome is :rated(_)
-  proved require check.has_a_decimal_side()
+  proved require has_a_decimal_side(check)
   claim result.looks_short() == not check.passes()
   claim Figures.of(check, result.places()) is some(wider)
     and Figures.of(check, places) is some(asked)

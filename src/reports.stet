@@ -3,7 +3,7 @@
 import big
 import unicode
 import ./checks { Check, Fault, Rating }
-import ./figures { Figures }
+import ./figures { Figures, has_a_decimal_side }
 import ./numbers { Amount, Exact, Places, steps_in }
 import ./printing { as_one_line }
 import ./search { Selection }
@@ -87,7 +87,7 @@ spec fn reads_as_ceiling(text: [u8], exact: Exact, places: Places) -> Bool {
 }
 
 fn row_of(check: Check, places: Places) -> List<Text> {
-  proved require check.has_a_decimal_side()
+  proved require has_a_decimal_side(check)
   claim result.size == 7 and result[0] == check.demand
 
   // What's required is never understated, nor a limit overstated, even where the size was
@@ -164,7 +164,7 @@ fn governing_reason(trial: Trial, places: Places) -> Text {
 }
 
 fn reason(check: Check, places: Places) -> Text {
-  proved require check.has_a_decimal_side()
+  proved require has_a_decimal_side(check)
   claim if check.outcome is :rated(_) {
     shown = Figures.for_report(check, places)
     match check.limit {

@@ -1,5 +1,5 @@
 import ./catalog { CatalogSize }
-import ./checks { Demand }
+import ./demands { Demand }
 import ./requests { Request }
 import ./search
 import ./tables { Row, Table }

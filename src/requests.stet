@@ -1,7 +1,7 @@
 // What a caller asks for, and the mistakes in it that are refused before any size is tried.
 
 import ./catalog { CatalogSize, Units, Value }
-import ./checks { Demand }
+import ./demands { Demand }
 import ./printing { as_one_line }
 import ./tables { Cell, Column, Table }
 

@@ -1,7 +1,12 @@
 // Checks every demand against one option, and finds the one that governs.
 
 import ./catalog { Units }
-import ./checks { Check, Demand, Room, has_less_headroom, has_less_spare }
+import ./checking { check_demand }
+import ./checks { Check }
+import ./demands { Demand }
+import ./figures { has_a_decimal_side }
+import ./one_out { check_both_ways, is_the_worse }
+import ./room { Room, has_less_headroom, has_less_spare }
 import ./numbers { Exact }
 import ./tables { Situation, Table }
 
@@ -23,7 +28,7 @@ pub type Trial {
 }
   claim @governing_at < @checks.size
   claim @has_one_unit_out == @checks[@governing_at].has_one_unit_out
-  claim every check in @checks { check.has_a_decimal_side() }
+  claim every check in @checks { has_a_decimal_side(check) }
   // Unless the size was disqualified, no demand has less headroom than the governing one.
   claim every check in @checks {
     if @checks[@governing_at].outcome is :rated(_) and check.headroom_percent() is some(other) {
@@ -73,7 +78,7 @@ internal spec fn Trial.is_right(
     and @checks.size == demands.size
     and (every at, demand in demands {
       if @one_unit_may_be_out {
-        @checks[at].is_the_worse(demand, tables, situation)
+        is_the_worse(@checks[at], demand, tables, situation)
       } else {
         @checks[at].is_right(demand, tables, situation) and not @checks[at].has_one_unit_out
       }
@@ -129,9 +134,9 @@ internal fn Trial.run(
   }
 
   checks = demands.map(demand => if one_unit_may_be_out {
-    demand.check_both_ways(tables, situation)
+    check_both_ways(demand, tables, situation)
   } else {
-    demand.check(tables, situation)
+    check_demand(demand, tables, situation)
   })
 
   slacks = checks.map(check => slack(check))

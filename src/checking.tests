@@ -1,5 +1,6 @@
 import ./catalog { CatalogSize }
-import ./numbers { Number }
+import ./checks { Fault }
+import ./numbers { Amount, Number }
 import ./tables { Row }
 
 fn heat() -> Table {
@@ -17,7 +18,7 @@ fn wear(factor: Amount) -> Table {
 
 fn Demand.on_pump(self, tables: [Table], ambient: Number = 30, units: Units = 1) -> Check {
   size = CatalogSize { name: "P1", ratings: Map.of_pairs([("flow", 100), ("head", 20)]) }
-  @check(tables, Situation {
+  check_demand(self, tables, Situation {
     conditions: Map.of_pairs([("ambient", :number(ambient))]),
     size,
     units,
