@@ -24,12 +24,7 @@ internal spec fn Check.is_right(
     }
 }
 
-internal spec fn Rating.is_right(
-  self,
-  demand: Demand,
-  tables: [Table],
-  situation: Situation,
-) -> Bool {
+spec fn Rating.is_right(self, demand: Demand, tables: [Table], situation: Situation) -> Bool {
   can_be_rated(demand.rating, tables, situation)
     and situation.size.ratings.get(demand.rating) == @nominal
     and @multiplier.units == (demand.limit?.multiplier.units else million)

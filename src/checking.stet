@@ -1,11 +1,11 @@
 // Works out how one demand fares with a number of units of one size.
 
 import ./catalog { Units }
-import ./checks { Check, Correction, Outcome, Rating, lists_factors, product }
+import ./checks { Check, Correction, Fault, Outcome, Rating, lists_factors, product }
 import ./demands { Demand, InParallel, can_be_rated }
 import ./figures { has_a_decimal_side }
 import ./fractions { is_exactly }
-import ./numbers { Exact, million }
+import ./numbers { Amount, Exact, million }
 import ./tables { Situation, Table, Worse }
 
 // The situation counts just the units that run, so not one that's out.
@@ -31,33 +31,94 @@ internal fn check_demand(
       and (terms.in_parallel is not :adds_up or one * situation.units <= most)
   }
 
-  outcome = rate(demand, tables, situation)
-  terms = demand.limit else {
-    required = Exact.of(demand.amount).plus_percent(demand.margin_percent)
-    return Check { demand: demand.name, required, outcome, has_one_unit_out }
+  check = match demand.limit {
+    none => check_minimum(demand, tables, situation)
+    some(terms) => check_limit(demand, terms.in_parallel, tables, situation)
   }
 
-  comes_to = match outcome {
-    :rated(rating) => combine(terms.in_parallel, rating.corrected, situation.units)
-      .plus_percent(demand.margin_percent)
-    :disqualified(_) => Exact.of_int(0)
-  }
-
-  Check { demand: demand.name, required: comes_to, outcome, limit: demand.amount, has_one_unit_out }
+  Check { ..check, has_one_unit_out }
 }
 
-fn rate(demand: Demand, tables: [Table], situation: Situation) -> Outcome {
-  claim (result is :rated(_)) == can_be_rated(demand.rating, tables, situation)
-  claim if result is :rated(rating) { rating.capacity.top() >= 0 }
-  claim if result is :rated(rating) { rating.is_right(demand, tables, situation) }
-  claim if result is :disqualified(fault) { fault.is_right(demand.rating, tables, situation) }
+// The units' combined figure is the capacity, and the amount with its margin is what's required.
+fn check_minimum(demand: Demand, tables: [Table], situation: Situation) -> Check {
+  required = Exact.of(demand.amount).plus_percent(demand.margin_percent)
+  one = rate_one_unit(demand, tables, situation) catch fault {
+    return Check { demand: demand.name, required, outcome: :disqualified(fault) }
+  }
 
-  nominal =
-    situation.size.ratings.get(demand.rating) else return :disqualified(:no_rating(demand.rating))
-  var corrections = List<Correction>(), corrected = Exact.of(nominal)
-  if demand.limit is some(terms) { corrected = corrected.times(Exact.of(terms.multiplier)) }
+  in_parallel: InParallel = if demand.load is :shared { :adds_up } else { :on_each_unit }
+  capacity = combine(one.corrected, situation.units, in_parallel)
+  Check { demand: demand.name, required, outcome: one.with_capacity(capacity) }
+}
 
-  worse: Worse = if demand.limit is none { :lower } else { :higher }
+// The amount is the capacity, and the units' combined figure with its margin is what's required.
+fn check_limit(
+  demand: Demand,
+  in_parallel: InParallel,
+  tables: [Table],
+  situation: Situation,
+) -> Check {
+  limit = demand.amount
+  one = rate_one_unit(demand, tables, situation) catch fault {
+    return Check {
+      demand: demand.name,
+      required: Exact.of_int(0),
+      outcome: :disqualified(fault),
+      limit,
+    }
+  }
+
+  required =
+    combine(one.corrected, situation.units, in_parallel).plus_percent(demand.margin_percent)
+  Check { demand: demand.name, required, outcome: one.with_capacity(Exact.of(limit)), limit }
+}
+
+fn combine(one: Exact, units: Units, in_parallel: InParallel) -> Exact {
+  match in_parallel {
+    :on_each_unit => one
+    :divides => one.divided_by(units)
+    :adds_up => one.times(Exact.of_int(units))
+  }
+}
+
+// The part of a `Rating` that's about one unit.
+data OneUnit {
+  nominal: Amount,
+  multiplier: Amount,
+  corrections: List<Correction>,
+  corrected: Exact,
+}
+
+fn OneUnit.with_capacity(take self, capacity: Exact) -> Outcome {
+  OneUnit { nominal, multiplier, corrections, corrected } = take self
+  :rated(Rating { nominal, multiplier, corrections, corrected, capacity })
+}
+
+// Fails with the first thing that disqualifies the size.
+fn rate_one_unit(demand: Demand, tables: [Table], situation: Situation) -> OneUnit fails Fault {
+  claim succeeds == can_be_rated(demand.rating, tables, situation)
+  claim if fails fault { fault.is_right(demand.rating, tables, situation) }
+  claim if succeeds {
+    situation.size.ratings.get(demand.rating) == result.nominal
+      and result.multiplier.units == (demand.limit?.multiplier.units else million)
+      and lists_factors(result.corrections, demand, tables, situation)
+      and is_exactly(
+        result.corrected,
+        product(demand.multiplied(result.nominal.units), result.corrections),
+      )
+      and is_exactly(result.corrected, demand.corrected(tables, situation))
+      and result.corrected.top() >= 0
+  }
+
+  nominal = situation.size.ratings.get(demand.rating) else fail :no_rating(demand.rating)
+  var corrected = Exact.of(nominal), multiplier: Amount = 1, worse: Worse = :lower
+  if demand.limit is some(terms) {
+    multiplier = terms.multiplier
+    corrected = corrected.times(Exact.of(multiplier))
+    worse = :higher
+  }
+
+  var corrections = List<Correction>()
   for at, table in tables {
     invariant can_be_rated(demand.rating, tables[..at], situation) and corrected.top() >= 0
     invariant is_exactly(corrected, demand.corrected(tables[..at], situation))
@@ -67,38 +128,13 @@ fn rate(demand: Demand, tables: [Table], situation: Situation) -> Outcome {
     if not table.corrects.has(demand.rating) { continue }
     factor = match table.look_up(situation, worse) {
       :factor(found) => found
-      :outside => return :disqualified(:outside_table(table.name, table.inputs(situation)))
-      :undecided => return :disqualified(:unusable_input(table.name, table.inputs(situation)))
+      :outside => fail :outside_table(table.name, table.inputs(situation))
+      :undecided => fail :unusable_input(table.name, table.inputs(situation))
     }
 
     corrections.push(Correction { table: table.name, factor })
     corrected = corrected.times(Exact.of(factor))
   }
 
-  if demand.limit is some(terms) {
-    capacity = Exact.of(demand.amount)
-    return :rated(Rating {
-      nominal,
-      multiplier: terms.multiplier,
-      corrections,
-      corrected,
-      capacity,
-    })
-  }
-
-  sharing_units = match demand.load {
-    :on_each_unit => 1
-    :shared => situation.units
-  }
-
-  capacity = corrected.times(Exact.of_int(sharing_units))
-  :rated(Rating { nominal, corrections, corrected, capacity })
-}
-
-fn combine(in_parallel: InParallel, one: Exact, units: Units) -> Exact {
-  match in_parallel {
-    :on_each_unit => one
-    :divides => one.divided_by(units)
-    :adds_up => one.times(Exact.of_int(units))
-  }
+  OneUnit { nominal, multiplier, corrections, corrected }
 }

@@ -1,6 +1,5 @@
 import ./catalog { CatalogSize }
-import ./checks { Fault }
-import ./numbers { Amount, Number }
+import ./numbers { Number }
 import ./tables { Row }
 
 fn heat() -> Table {

@@ -82,6 +82,9 @@ const required_places = 14
 const limit_places = 6
 
 // Whether the side of a check that the caller gave can be written exactly with that many places.
+// This is why `for_report` stops adding places. It's true of every check that the package makes,
+// but a caller can build any, so it's claimed of a `Trial`'s checks, which are all that get
+// reported.
 internal spec fn has_a_decimal_side(check: Check) -> Bool {
   if check.limit is none {
     return check.required.bottom() == big.power(10, required_places)

@@ -28,6 +28,7 @@ pub type Trial {
 }
   claim @governing_at < @checks.size
   claim @has_one_unit_out == @checks[@governing_at].has_one_unit_out
+  // So a report, which adds places to a demand that would look short, gets to enough of them.
   claim every check in @checks { has_a_decimal_side(check) }
   // Unless the size was disqualified, no demand has less headroom than the governing one.
   claim every check in @checks {
