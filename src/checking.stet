@@ -8,14 +8,9 @@ import ./fractions { is_exactly }
 import ./numbers { Amount, Exact, million }
 import ./tables { Situation, Table, Worse }
 
-// The situation counts just the units that run, so not one that's out.
-internal fn check_demand(
-  demand: Demand,
-  tables: [Table],
-  situation: Situation,
-  has_one_unit_out: Bool = false,
-) -> Check {
-  claim result.has_one_unit_out == has_one_unit_out
+// The situation counts just the units that run. If one is out, it's for the caller to say so.
+internal fn check_demand(demand: Demand, tables: [Table], situation: Situation) -> Check {
+  claim not result.has_one_unit_out
   claim result.is_right(demand, tables, situation) and has_a_decimal_side(result)
   claim result.passes() == demand.is_met(tables, situation)
   claim if result.outcome is :rated(_) and result.required.top() <= 0 { result.passes() }
@@ -31,12 +26,10 @@ internal fn check_demand(
       and (terms.in_parallel is not :adds_up or one * situation.units <= most)
   }
 
-  check = match demand.limit {
+  match demand.limit {
     none => check_minimum(demand, tables, situation)
     some(terms) => check_limit(demand, terms.in_parallel, tables, situation)
   }
-
-  Check { ..check, has_one_unit_out }
 }
 
 // The units' combined figure is the capacity, and the amount with its margin is what's required.

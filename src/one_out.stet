@@ -39,7 +39,7 @@ internal fn check_both_ways(demand: Demand, tables: [Table], all: Situation) -> 
     not has_less_spare(room, result.room()) and not has_less_headroom(room, result.room())
   }
 
-  one_out = check_demand(demand, tables, all.less_one_unit(), has_one_unit_out: true)
+  one_out = Check { ..check_demand(demand, tables, all.less_one_unit()), has_one_unit_out: true }
   all_running = check_demand(demand, tables, all)
   if spares_less(all_running, one_out) {
     proof spare_decides(all_running, one_out)

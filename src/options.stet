@@ -21,11 +21,6 @@ internal spec fn Option.comes_before(self, other: Option, prefer: Preference) ->
   }
 }
 
-// What's left of this option when one of its units is out.
-internal spec fn Option.less_one_unit(self) -> Option {
-  Option { position: @position, units: @units - 1 }
-}
-
 // Steps through the allowed options, with the most preferred first. There can be far too many to
 // list, and most searches end early.
 internal type Order { internal readonly request: read Request, counts: List<Units> }

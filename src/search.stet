@@ -35,21 +35,15 @@ spec fn option_of(trial: Trial) -> Option {
   Option { position: trial.position, units: trial.units }
 }
 
-// Whether these units meet every demand when they all run.
-spec fn meets_demands(request: Request, running: Option) -> Bool {
-  running.position < request.catalog.size and every demand in request.demands {
-    demand.is_met(request.tables, situation_of(request, running))
-  }
+// Whether the units that are running meet every demand.
+spec fn meets_demands(request: Request, running: Situation) -> Bool {
+  every demand in request.demands { demand.is_met(request.tables, running) }
 }
 
-// Whether an option meets every demand when one of its units is out.
-spec fn can_lose_a_unit(request: Request, option: Option) -> Bool {
-  option.units > 1 and meets_demands(request, option.less_one_unit())
-}
-
-// The units that a trial says its governing check is for.
-spec fn running_in(trial: Trial) -> Option {
-  if trial.has_one_unit_out { option_of(trial).less_one_unit() } else { option_of(trial) }
+// Whether the units that a trial says its governing check is for really leave a demand unmet.
+spec fn falls_short(request: Request, trial: Trial) -> Bool {
+  trial.position < request.catalog.size
+    and not meets_demands(request, trial.running(situation_of(request, option_of(trial))))
 }
 
 // Whether its checks are right for its option.
@@ -68,22 +62,21 @@ spec fn is_true_report(request: Request, trial: Trial) -> Bool {
 
 // Whether a trial shows no more room than its option has, with all running or with one unit out.
 spec fn holds_either_way(request: Request, trial: Trial) -> Bool {
-  all = option_of(trial)
-  all.is_allowed(request)
-    and all.units > 1
-    and trial.is_no_better_than(request.demands, request.tables, situation_of(request, all))
-    and trial.is_no_better_than(
-      request.demands,
-      request.tables,
-      situation_of(request, all.less_one_unit()),
-    )
+  if not option_of(trial).is_allowed(request) { return false }
+  all = situation_of(request, option_of(trial))
+  all.units > 1
+    and trial.is_no_better_than(request.demands, request.tables, all)
+    and trial.is_no_better_than(request.demands, request.tables, all.less_one_unit())
 }
 
 // Whether an option is allowed, and meets every demand, even with one unit out if one may be.
 spec fn suffices(request: Request, option: Option) -> Bool {
-  option.is_allowed(request)
-    and meets_demands(request, option)
-    and (not request.one_unit_may_be_out or can_lose_a_unit(request, option))
+  if not option.is_allowed(request) { return false }
+  all = situation_of(request, option)
+  meets_demands(request, all)
+    and if request.one_unit_may_be_out {
+      all.units > 1 and meets_demands(request, all.less_one_unit())
+    }
 }
 
 // Whether an option would have been preferred to the answer. Any is preferred to none.
@@ -146,7 +139,7 @@ pub fn first_adequate(request: Request) -> Selection fails BadRequest {
     every table in request.tables {
       table.counts_every_unit(situation_of(request, option_of(chosen)))
         and (not request.one_unit_may_be_out
-          or table.counts_every_unit(situation_of(request, option_of(chosen).less_one_unit())))
+          or table.counts_every_unit(situation_of(request, option_of(chosen)).less_one_unit()))
     }
   }
 
@@ -154,7 +147,10 @@ pub fn first_adequate(request: Request) -> Selection fails BadRequest {
   claim if succeeds and request.one_unit_may_be_out and result.chosen is some(chosen) {
     chosen.units >= 2 and every running: Units {
       if chosen.units - 1 <= running <= chosen.units {
-        meets_demands(request, Option { position: chosen.position, units: running })
+        meets_demands(request, situation_of(request, Option {
+          position: chosen.position,
+          units: running,
+        }))
       }
     }
   }
@@ -170,7 +166,7 @@ pub fn first_adequate(request: Request) -> Selection fails BadRequest {
     every trial in result.rejected {
       is_true_report(request, trial)
         and not trial.is_adequate()
-        and not meets_demands(request, running_in(trial))
+        and falls_short(request, trial)
         and is_preferred(request, option_of(trial), result.chosen)
     }
   }
@@ -243,15 +239,11 @@ fn try_option(request: Request, option: Option) -> Trial {
   claim never panics except ["deep recursion"]
   claim option_of(result) == option and is_true_report(request, result)
   claim result.is_adequate() == suffices(request, option)
-  claim result.is_adequate() or not meets_demands(request, running_in(result))
+  claim result.is_adequate() or falls_short(request, result)
   claim if request.one_unit_may_be_out { holds_either_way(request, result) }
 
   situation = situation_of(request, option)
-  trial = Trial.run(
+  Trial.run(
     request.demands, request.tables, situation, option.position, request.one_unit_may_be_out,
   )
-
-  // The trial names the very units that its governing check was run on.
-  prove identical(situation_of(request, running_in(trial)), trial.running(situation))
-  trial
 }
