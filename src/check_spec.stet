@@ -4,7 +4,7 @@ part of checks
 
 import ./demands { Demand, can_be_rated }
 import ./fractions { Fraction, fraction_of, is_exactly }
-import ./room { Room, room_between }
+import ./room { Room, is_enough, is_well_formed, room_between }
 import ./tables { Situation, Table }
 
 // Whether a check's names, numbers and reason are the right ones for this demand and situation.
@@ -72,6 +72,8 @@ internal spec fn product(first: Fraction, corrections: [Correction]) -> Fraction
 
 // The room that a check shows.
 internal spec fn Check.room(self) -> Room? {
+  claim is_well_formed(result)
+
   :rated(rating) = @outcome else return none
   room_between(fraction_of(rating.capacity), fraction_of(@required))
 }

@@ -6,6 +6,7 @@ import ./demands { Demand, InParallel, can_be_rated }
 import ./figures { has_a_decimal_side }
 import ./fractions { is_exactly }
 import ./numbers { Amount, Exact, million }
+import ./room { headroom_shows_shortfall }
 import ./tables { Situation, Table, Worse }
 
 // The situation counts just the units that run. If one is out, it's for the caller to say so.
@@ -15,6 +16,7 @@ internal fn check_demand(demand: Demand, tables: [Table], situation: Situation) 
   claim result.passes() == demand.is_met(tables, situation)
   claim if result.outcome is :rated(_) and result.required.top() <= 0 { result.passes() }
   claim result.room() == demand.room(tables, situation)
+  claim headroom_shows_shortfall(result.room())
 
   // Whatever the margin, units that pass never really go over a limit: not one alone, unless they
   // divide its figure, and not their total, if it adds up.

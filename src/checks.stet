@@ -48,6 +48,7 @@ pub fn Check.passes(self) -> Bool {
   // Other claims call this and `headroom_percent`, and hold only where those return.
   claim never panics except ["deep recursion"]
   claim terminates
+  claim result == is_enough(@room())
 
   @outcome is :rated(rating) and rating.capacity.compare(@required) >= 0
 }

@@ -3,7 +3,7 @@
 part of demands
 
 import ./fractions { Fraction, is_at_most }
-import ./room { Room, room_between }
+import ./room { Room, is_well_formed, room_between }
 import ./tables { Situation, Table }
 
 // What it means to meet a demand, in integers of unlimited size.
@@ -79,7 +79,7 @@ internal spec fn Demand.required(self, tables: [Table], situation: Situation) ->
 internal spec fn Demand.room(self, tables: [Table], situation: Situation) -> Room? {
   opaque
 
-  claim if result is some(room) and room.headroom is some(percent) { percent.bottom > 0 }
+  claim is_well_formed(result)
 
   if not can_be_rated(@rating, tables, situation) { return none }
   room_between(@capacity(tables, situation), @required(tables, situation))

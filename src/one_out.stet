@@ -5,7 +5,9 @@ import ./checks { Check }
 import ./demands { Demand }
 import ./figures { has_a_decimal_side }
 import ./fractions { fraction_of }
-import ./room { has_less_headroom, has_less_spare, headroom_follows_spare }
+import ./room {
+  has_less_headroom, has_less_spare, headroom_follows_spare, headroom_shows_shortfall,
+}
 import ./tables { Situation, Table }
 
 // Whether a check is right for whichever leaves less to spare, one unit out or all running, and
@@ -35,6 +37,7 @@ internal fn check_both_ways(demand: Demand, tables: [Table], all: Situation) -> 
   claim is_the_worse(result, demand, tables, all) and has_a_decimal_side(result)
   claim result.passes()
     == (demand.is_met(tables, all) and demand.is_met(tables, all.less_one_unit()))
+  claim headroom_shows_shortfall(result.room())
   claim every room in [demand.room(tables, all), demand.room(tables, all.less_one_unit())] {
     not has_less_spare(room, result.room()) and not has_less_headroom(room, result.room())
   }

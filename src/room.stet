@@ -18,6 +18,7 @@ internal spec fn room_between(has: Fraction, needs: Fraction) -> Room {
   Room { spare, headroom: if needs.top > 0 { percent } else { none } }
 }
 
+// This is the rule for which of a demand's two checks counts, where one unit may be out.
 internal spec fn has_less_spare(room: Room?, other: Room?) -> Bool {
   opaque
 
@@ -26,7 +27,8 @@ internal spec fn has_less_spare(room: Room?, other: Room?) -> Bool {
   not is_at_most(others.spare, own.spare)
 }
 
-// Where nothing is required, there's the most headroom.
+// This is the rule for which demand governs. A disqualification has the least headroom, and where
+// nothing is required there's the most.
 internal spec fn has_less_headroom(room: Room?, other: Room?) -> Bool {
   opaque
 
@@ -35,6 +37,39 @@ internal spec fn has_less_headroom(room: Room?, other: Room?) -> Bool {
   percent = own.headroom else return false
   other_percent = others.headroom else return true
   not is_at_most(other_percent, percent)
+}
+
+// Whether a check with this room passes.
+internal spec fn is_enough(room: Room?) -> Bool {
+  opaque
+
+  room is some(own) and own.spare.top >= 0
+}
+
+// Whether the headroom is below zero exactly when what's spare is.
+internal spec fn headroom_shows_shortfall(room: Room?) -> Bool {
+  opaque
+
+  own = room else return true
+  (own.spare.top < 0) == (own.headroom is some(percent) and percent.top < 0)
+}
+
+// Whether a headroom's bottom is positive, which the lemmas have to be told.
+internal spec fn is_well_formed(room: Room?) -> Bool {
+  if room?.headroom is some(percent) { percent.bottom > 0 }
+}
+
+internal proof fn more_headroom_is_enough(low: Room?, high: Room?) {
+  require is_well_formed(low), is_well_formed(high), not has_less_headroom(high, low)
+  require headroom_shows_shortfall(low), headroom_shows_shortfall(high)
+  claim if is_enough(low) { is_enough(high) }
+}
+
+internal proof fn headroom_is_ordered(low: Room?, middle: Room?, high: Room?) {
+  require is_well_formed(low), is_well_formed(middle), is_well_formed(high)
+  require not has_less_headroom(high, middle)
+  claim if has_less_headroom(low, middle) { has_less_headroom(low, high) }
+  claim if not has_less_headroom(middle, low) { not has_less_headroom(high, low) }
 }
 
 internal proof fn headroom_follows_spare(

@@ -5,9 +5,11 @@ import ./checking { check_demand }
 import ./checks { Check }
 import ./demands { Demand }
 import ./figures { has_a_decimal_side }
+import ./fractions { fraction_of }
 import ./one_out { check_both_ways, is_the_worse }
-import ./room { Room, has_less_headroom, has_less_spare }
-import ./numbers { Exact }
+import ./room {
+  has_less_headroom, has_less_spare, headroom_is_ordered, is_enough, more_headroom_is_enough,
+}
 import ./tables { Situation, Table }
 
 // How one option fared.
@@ -30,30 +32,16 @@ pub type Trial {
   claim @has_one_unit_out == @checks[@governing_at].has_one_unit_out
   // So a report, which adds places to a demand that would look short, gets to enough of them.
   claim every check in @checks { has_a_decimal_side(check) }
-  // Unless the size was disqualified, no demand has less headroom than the governing one.
-  claim every check in @checks {
-    if @checks[@governing_at].outcome is :rated(_) and check.headroom_percent() is some(other) {
-      @checks[@governing_at].headroom_percent() is some(least) and not other.is_below(least)
-    }
-  }
   claim governs(@governing_at, @checks)
-  claim @checks[@governing_at].passes() == every check in @checks { check.passes() }
+  // The governing check passes exactly when they all do.
+  claim is_enough(@checks[@governing_at].room())
+    == every check in @checks { is_enough(check.room()) }
 
-// Whether one check leaves less room than another. A disqualification leaves the least, and a
-// demand of zero, which has no headroom, leaves the most.
-spec fn is_tighter(check: Check, other: Check) -> Bool {
-  if other.outcome is :disqualified(_) { return false }
-  if check.outcome is :disqualified(_) { return true }
-  own = check.headroom_percent() else return false
-  others = other.headroom_percent() else return true
-  own.is_below(others)
-}
-
-// Whether the check at this position is the first of those that leave the least room.
+// Whether the check at this position is the first of those that have the least headroom.
 spec fn governs(at: Int, checks: [Check]) -> Bool {
   0 <= at < checks.size
-    and (every other in checks { not is_tighter(other, checks[at]) })
-    and every earlier in checks[..at] { is_tighter(checks[at], earlier) }
+    and (every other in checks { not has_less_headroom(other.room(), checks[at].room()) })
+    and every earlier in checks[..at] { has_less_headroom(checks[at].room(), earlier.room()) }
 }
 
 // Returns the check that decides the matter. That's the first one that disqualified the size, or
@@ -140,28 +128,25 @@ internal fn Trial.run(
     check_demand(demand, tables, situation)
   })
 
-  slacks = checks.map(check => slack(check))
-  governing_at = find_least(slacks)
-  prove every at, check in checks { check.passes() == slacks[at].is_enough() }
-
-  prove every other in slacks {
-    if slacks[governing_at].is_enough() { other.is_enough() }
+  governing_at = find_governing(checks)
+  spec governing = checks[governing_at]
+  prove every check in checks {
+    if is_enough(governing.room()) { is_enough(check.room()) }
+  } by {
+    more_headroom_is_enough(governing.room(), check.room())
   }
 
   prove every at, demand in demands {
     if one_unit_may_be_out {
-      not has_less_headroom(demand.room(tables, situation), checks[governing_at].room())
-        and not has_less_headroom(
-          demand.room(tables, situation.less_one_unit()),
-          checks[governing_at].room(),
-        )
+      not has_less_headroom(demand.room(tables, situation), governing.room())
+        and not has_less_headroom(demand.room(tables, situation.less_one_unit()), governing.room())
     }
   } by {
     if one_unit_may_be_out {
-      tighter_still(checks[governing_at], checks[at], demand.room(tables, situation))
-      tighter_still(
-        checks[governing_at],
-        checks[at],
+      headroom_is_ordered(governing.room(), checks[at].room(), demand.room(tables, situation))
+      headroom_is_ordered(
+        governing.room(),
+        checks[at].room(),
         demand.room(tables, situation.less_one_unit()),
       )
     }
@@ -178,52 +163,27 @@ internal fn Trial.run(
   }
 }
 
-// What has no less headroom than one of the checks has no less than the governing one.
-proof fn tighter_still(governing: Check, check: Check, room: Room?) {
-  require not slack(check).is_below(slack(governing)), not has_less_headroom(room, check.room())
-  require if room?.headroom is some(percent) { percent.bottom > 0 }
-  claim not has_less_headroom(room, governing.room())
-}
+fn find_governing(checks: [Check]) -> Size {
+  require not checks.is_empty()
+  claim governs(result, checks)
 
-// How much room a check leaves. The cases are in order, from the least to the most.
-type Slack = disqualified | percent(Exact) | unlimited
+  if checks.find_where(check => check.outcome is :disqualified(_)) is some(at) { return at }
+  var governing_at: Size = 0, least = checks[0].headroom_percent()
+  for at in 1..checks.size {
+    invariant governs(governing_at, checks[..at])
+    invariant least.map(exact => fraction_of(exact)) == checks[governing_at].room()?.headroom
 
-spec fn Slack.is_enough(self) -> Bool {
-  self is :unlimited or (self is :percent(percent) and percent.top() >= 0)
-}
+    headroom = checks[at].headroom_percent() else continue
+    if least is some(so_far) and headroom.compare(so_far) >= 0 { continue }
+    prove every earlier in checks[..at] {
+      has_less_headroom(checks[at].room(), earlier.room())
+    } by {
+      headroom_is_ordered(checks[at].room(), checks[governing_at].room(), earlier.room())
+    }
 
-spec fn Slack.is_below(self, other: Slack) -> Bool {
-  if self is :percent(own) and other is :percent(others) { return own.is_below(others) }
-  (self is :disqualified and other is not :disqualified)
-    or (self is not :unlimited and other is :unlimited)
-}
-
-fn slack(check: Check) -> Slack {
-  if check.outcome is :disqualified(_) { return :disqualified }
-  :percent(check.headroom_percent() else return :unlimited)
-}
-
-fn Slack.is_less(self, other: Slack) -> Bool {
-  claim result == @is_below(other)
-
-  match (self, other) {
-    (_, :disqualified) | (:unlimited, _) => false
-    (:disqualified, _) | (_, :unlimited) => true
-    (:percent(own), :percent(others)) => own.compare(others) < 0
-  }
-}
-
-// Returns the position of the least, or of the first of those that tie.
-fn find_least(slacks: [Slack]) -> Size {
-  require not slacks.is_empty()
-  claim result < slacks.size
-  claim every other in slacks { not other.is_below(slacks[result]) }
-  claim every earlier in slacks[..result] { slacks[result].is_below(earlier) }
-
-  var least: Size = 0
-  for at, candidate in slacks {
-    if candidate.is_less(slacks[least]) { least = at }
+    governing_at = at
+    least = headroom
   }
 
-  least
+  governing_at
 }

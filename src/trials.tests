@@ -1,5 +1,5 @@
 import ./catalog { CatalogSize }
-import ./numbers { Amount }
+import ./numbers { Amount, Exact }
 
 // Tries a size with a flow of 1000 and a head of 30. Each demand is named by its position.
 fn trial_of(amounts: [(Str, Amount)]) -> Trial {
