@@ -3,7 +3,7 @@
 import ./catalog { CatalogSize, Units, Value }
 import ./demands { Demand }
 import ./printing { as_one_line }
-import ./tables { Cell, Column, Table }
+import ./tables { Cell, Table }
 
 pub data Request {
   // From the smallest to the largest.
@@ -181,47 +181,6 @@ spec fn is_mistake_in(table: Table, catalog: [CatalogSize], mistake: BadRequest)
       and table.rows[row - 1].cells.any(cell => is_empty_range(cell))
     else => false
   }
-}
-
-// Whether one of these columns reads a condition, alone or added to the units.
-spec fn reads(columns: [Column], name: Str) -> Bool {
-  any column in columns {
-    column is :condition(named) | :units_plus(named) and named == name
-  }
-}
-
-// Whether one of these tables reads it, and corrects a rating that's needed or limited.
-internal spec fn is_used(name: Str, tables: [Table], demands: [Demand]) -> Bool {
-  any table in tables {
-    reads(table.columns, name) and any demand in demands { table.corrects.has(demand.rating) }
-  }
-}
-
-// Returns the conditions that aren't used, in the order of their code points.
-internal fn Request.unused_conditions(self) -> List<Text> {
-  claim every name: Text {
-    result.has(name) == (@conditions.has(name) and not is_used(name, @tables, @demands))
-  }
-
-  claim result.is_sorted()
-
-  demanded = Set.of(@demands.map(demand => demand.rating))
-  var used = Set<Text>()
-  for at, table in @tables {
-    invariant every name: Text { used.has(name) == is_used(name, @tables[..at], @demands) }
-
-    if not table.corrects.any(rating => demanded.has(rating)) { continue }
-    for done, column in table.columns {
-      invariant every name: Text {
-        used.has(name)
-          == (is_used(name, @tables[..at], @demands) or reads(table.columns[..done], name))
-      }
-
-      if column is :condition(name) | :units_plus(name) { used.add(name) }
-    }
-  }
-
-  @conditions.keys().filter(name => not used.has(name)).sorted()
 }
 
 internal fn Request.validate(self) fails BadRequest {

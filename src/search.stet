@@ -1,8 +1,9 @@
 // Tries the options in order, until one is adequate.
 
 import ./catalog { Units }
+import ./conditions { find_unused, is_used }
 import ./options { Option, Order }
-import ./requests { BadRequest, Request, is_used }
+import ./requests { BadRequest, Request }
 import ./tables { Situation }
 import ./trials { Trial }
 
@@ -194,7 +195,7 @@ pub fn first_adequate(request: Request) -> Selection fails BadRequest {
   // another unit adds, so there's no bisecting.
   order = Order.of(request)
   one_unit_may_be_out = request.one_unit_may_be_out
-  unused_conditions = request.unused_conditions()
+  unused_conditions = find_unused(request)
   var rejected = List<Trial>(), upcoming = order.first()
   no_option_is_allowed = upcoming is none
   while upcoming is some(option) {
