@@ -1,5 +1,7 @@
 // What a caller asks for, and the mistakes in it that are refused before any size is tried.
 
+part request_spec
+
 import ./catalog { CatalogSize, Units, Value }
 import ./demands { Demand }
 import ./printing { as_one_line }
@@ -67,17 +69,33 @@ BadRequest is Shown {
   }
 }
 
-internal spec fn Request.is_valid(self) -> Bool {
-  not @demands.is_empty()
-    and not @unit_counts.is_empty()
-    and are_distinct(@catalog.map(size => size.name))
-    and are_distinct(@demands.map(demand => demand.name))
-    and are_distinct(@tables.map(table => table.name))
-    and (every table in @tables { is_valid_table(table, @catalog) })
-    and (every table in @tables {
-      has_valid_counts(table, @conditions) and has_valid_sizes(table, @size_names())
-    })
-    and every demand in @demands { demand.limit is none or demand.load is :on_each_unit }
+// Fails with the first mistake that it finds, so the order here decides which of several is named.
+internal fn Request.validate(self) fails BadRequest {
+  claim succeeds == @is_valid()
+  claim if fails mistake { @has_mistake(mistake) }
+
+  if @demands.is_empty() { fail :no_demands }
+  if @unit_counts.is_empty() { fail :no_unit_counts }
+  if first_repeat(@catalog.map(size => size.name)) is some(name) { fail :repeated_size(name) }
+  if first_repeat(@demands.map(demand => demand.name)) is some(name) { fail :repeated_demand(name) }
+  if first_repeat(@tables.map(table => table.name)) is some(name) { fail :repeated_table(name) }
+  for table in @tables {
+    validate_ratings(table, @catalog)
+    validate_rows(table)
+  }
+
+  // This is a second pass, so that a mistake in any table's ratings or rows is named ahead of one
+  // in an earlier table's counts or sizes. One pass would refuse the same requests, but in other
+  // words.
+  sizes = @size_names()
+  for table in @tables {
+    validate_counts(table, @conditions)
+    validate_sizes(table, sizes)
+  }
+
+  for demand in @demands {
+    if demand.limit is not none and demand.load is :shared { fail :shared_limit(demand.name) }
+  }
 }
 
 fn Request.size_names(self) -> Set<Text> {
@@ -89,120 +107,6 @@ fn Request.size_names(self) -> Set<Text> {
   claim result.is_empty() == @catalog.is_empty()
 
   Set.of(@catalog.map(size => size.name))
-}
-
-spec fn are_distinct(names: [Text]) -> Bool {
-  every at, name in names { not names[..at].has(name) }
-}
-
-spec fn is_valid_table(table: Table, catalog: [CatalogSize]) -> Bool {
-  not table.corrects.is_empty()
-    and (every rating in table.corrects {
-      catalog.is_empty() or any size in catalog { size.ratings.has(rating) }
-    })
-    and every row in table.rows {
-      row.cells.size == table.columns.size and not row.cells.any(cell => is_empty_range(cell))
-    }
-}
-
-spec fn has_valid_counts(table: Table, conditions: Map<Text, Value>) -> Bool {
-  every column in table.columns {
-    not (column is :units_plus(name) and is_negative(name, conditions))
-  }
-}
-
-spec fn is_negative(name: Str, conditions: Map<Text, Value>) -> Bool {
-  conditions.get(name) is some(:number(n)) and n.units < 0
-}
-
-spec fn has_valid_sizes(table: Table, sizes: Set<Text>) -> Bool {
-  sizes.is_empty() or every at in 0..table.columns.size {
-    if catches_any_size(table, at) {
-      every row in table.rows {
-        not (row.cells.get(at) is some(:label(label)) and not sizes.has(label))
-      }
-    }
-  }
-}
-
-// Whether this column reads the size's name, and has `:anything` in some row.
-spec fn catches_any_size(table: Table, at: Int) -> Bool {
-  table.columns.get(at) is some(:size_name)
-    and any row in table.rows { row.cells.get(at) is some(:anything) }
-}
-
-// Whether a row has this label in a column that catches any size.
-spec fn names_beside_catch_all(table: Table, row: Int, label: Str) -> Bool {
-  1 <= row <= table.rows.size and any at, cell in table.rows[row - 1].cells {
-    cell is :label(text) and text == label and catches_any_size(table, at)
-  }
-}
-
-// Whether a request really has this mistake, in the place that it names.
-internal spec fn Request.has_mistake(self, mistake: BadRequest) -> Bool {
-  match mistake {
-    :no_demands => @demands.is_empty()
-    :no_unit_counts => @unit_counts.is_empty()
-    :repeated_size(name) => is_repeated(name, @catalog.map(size => size.name))
-    :repeated_demand(name) => is_repeated(name, @demands.map(demand => demand.name))
-    :repeated_table(name) => is_repeated(name, @tables.map(table => table.name))
-    :corrects_nothing(_)
-      | :unknown_rating(_, _)
-      | :wrong_cell_count(_, _)
-      | :empty_range(_, _) => any table in @tables { is_mistake_in(table, @catalog, mistake) }
-    :negative_count(name, condition) => is_negative(condition, @conditions)
-      and any table in @tables {
-        table.name == name and table.columns.has(:units_plus(condition))
-      }
-    :unknown_size(name, row, label) => not @catalog.is_empty()
-      and (every size in @catalog { size.name != label })
-      and any table in @tables {
-        table.name == name and names_beside_catch_all(table, row, label)
-      }
-    :shared_limit(name) => any demand in @demands {
-      demand.name == name and demand.limit is not none and demand.load is :shared
-    }
-  }
-}
-
-spec fn is_repeated(name: Str, names: [Text]) -> Bool { names.count_of(name) >= 2 }
-
-spec fn is_mistake_in(table: Table, catalog: [CatalogSize], mistake: BadRequest) -> Bool {
-  match mistake {
-    :corrects_nothing(name) => name == table.name and table.corrects.is_empty()
-    :unknown_rating(name, rating) => name == table.name
-      and table.corrects.has(rating)
-      and every size in catalog { not size.ratings.has(rating) }
-    :wrong_cell_count(name, row) => name == table.name
-      and 1 <= row <= table.rows.size
-      and table.rows[row - 1].cells.size != table.columns.size
-    :empty_range(name, row) => name == table.name
-      and 1 <= row <= table.rows.size
-      and table.rows[row - 1].cells.any(cell => is_empty_range(cell))
-    else => false
-  }
-}
-
-internal fn Request.validate(self) fails BadRequest {
-  claim succeeds == @is_valid()
-  claim if fails mistake { @has_mistake(mistake) }
-
-  if @demands.is_empty() { fail :no_demands }
-  if @unit_counts.is_empty() { fail :no_unit_counts }
-  if first_repeat(@catalog.map(size => size.name)) is some(name) { fail :repeated_size(name) }
-  if first_repeat(@demands.map(demand => demand.name)) is some(name) { fail :repeated_demand(name) }
-  if first_repeat(@tables.map(table => table.name)) is some(name) { fail :repeated_table(name) }
-  for table in @tables { validate_table(table, @catalog) }
-
-  sizes = @size_names()
-  for table in @tables {
-    validate_counts(table, @conditions)
-    validate_sizes(table, sizes)
-  }
-
-  for demand in @demands {
-    if demand.limit is not none and demand.load is :shared { fail :shared_limit(demand.name) }
-  }
 }
 
 fn first_repeat(names: [Text]) -> Text? {
@@ -219,9 +123,9 @@ fn first_repeat(names: [Text]) -> Text? {
   none
 }
 
-fn validate_table(table: Table, catalog: [CatalogSize]) fails BadRequest {
-  claim succeeds == is_valid_table(table, catalog)
-  claim if fails mistake { is_mistake_in(table, catalog, mistake) }
+fn validate_ratings(table: Table, catalog: [CatalogSize]) fails BadRequest {
+  claim succeeds == has_valid_ratings(table, catalog)
+  claim if fails mistake { is_mistake_in_ratings(table, catalog, mistake) }
 
   if table.corrects.is_empty() { fail :corrects_nothing(table.name) }
 
@@ -231,6 +135,11 @@ fn validate_table(table: Table, catalog: [CatalogSize]) fails BadRequest {
       fail :unknown_rating(table.name, rating)
     }
   }
+}
+
+fn validate_rows(table: Table) fails BadRequest {
+  claim succeeds == has_valid_rows(table)
+  claim if fails mistake { is_mistake_in_rows(table, mistake) }
 
   for at, row in table.rows {
     if row.cells.size != table.columns.size { fail :wrong_cell_count(table.name, at + 1) }
@@ -258,7 +167,7 @@ fn validate_counts(table: Table, conditions: Map<Text, Value>) fails BadRequest 
 // Where a column has no `:anything`, a misspelled size is just outside the table. So there a row
 // may name any size, which lets a catalog be filtered.
 fn validate_sizes(table: Table, sizes: Set<Text>) fails BadRequest {
-  proved require every row in table.rows { row.cells.size == table.columns.size }
+  proved require table.has_whole_rows()
   claim succeeds == has_valid_sizes(table, sizes)
   claim if fails mistake {
     mistake is :unknown_size(name, row, label)
