@@ -2,9 +2,10 @@
 
 import big
 import unicode
+import ./catalog { Units }
 import ./checks { Check, Fault, Rating }
 import ./figures { Figures, has_a_decimal_side }
-import ./numbers { Amount, Exact, Places, steps_in }
+import ./numbers { Amount, Exact, Places, Rounded, steps_in }
 import ./printing { as_one_line }
 import ./search { Selection }
 import ./trials { Trial }
@@ -18,6 +19,7 @@ pub fn of_selection(selection: Selection, places: Places) -> Text {
 
   var text: Text = match selection.chosen {
     some(chosen) => "Chosen: {of_trial(chosen, places)}"
+    // A caller can set the flag by hand, but any options that are listed show that some were tried.
     none if selection.no_option_is_allowed and selection.rejected.is_empty() =>
       return "No option is allowed: {why_none_is_allowed(selection)}.\n"
     none => "No option is adequate.\n"
@@ -48,23 +50,30 @@ fn why_none_is_allowed(selection: Selection) -> Text {
   }
 }
 
-pub fn of_trial(trial: Trial, places: Places) -> Text {
-  var rows: List<List<Text>> = [
-    ["Demand", "Rating and corrections", "Corrected", "Capacity", "Required", "Spare", "Headroom"],
-  ]
-  if trial.one_unit_may_be_out { rows[0].push("Running") }
-  for check in trial.checks {
-    var row = row_of(check, places)
-    if trial.one_unit_may_be_out {
-      row.push("{trial.units - Int(check.has_one_unit_out)} of {trial.units}")
-    }
+// The columns of the table of demands, in order.
+table ReportColumn | heading: Str             | alignment: unicode.Align {
+  demand           | "Demand"                 | :left
+  basis            | "Rating and corrections" | :left
+  corrected        | "Corrected"              | :right
+  capacity         | "Capacity"               | :right
+  required         | "Required"               | :right
+  spare            | "Spare"                  | :right
+  headroom         | "Headroom"               | :right
+  running          | "Running"                | :right
+}
 
-    rows.push(row)
+pub fn of_trial(trial: Trial, places: Places) -> Text {
+  // Unless one may be out, every row is for all the units.
+  columns = ReportColumn.all.filter(column => column is not :running or trial.one_unit_may_be_out)
+  var rows: List<List<Text>> = [columns.map(column => Text(column.heading))]
+  for check in trial.checks {
+    row = row_of(check, trial.units, places)
+    rows.push(columns.map(column => row.cell(column)))
   }
 
   why = "Governing demand: {trial.governing().demand}, {governing_reason(trial, places)}"
   heading = "{as_one_line(option_name(trial))}\n{as_one_line(why)}"
-  table = unicode.format_table(rows, [:left, :left, :right, :right, :right, :right, :right, :right])
+  table = unicode.format_table(rows, columns.map(column => column.alignment))
   "{heading}\n\n{table}"
 }
 
@@ -86,74 +95,86 @@ spec fn reads_as_ceiling(text: [u8], exact: Exact, places: Places) -> Bool {
   (steps - 1) * exact.bottom() < exact.top() * big.power(10, places) <= steps * exact.bottom()
 }
 
-fn row_of(check: Check, places: Places) -> List<Text> {
+// One demand's row. A figure that the check doesn't have is none.
+data DemandRow {
+  check: read Check,
+  installed: Units,
+  corrected: Rounded? = none,
+  capacity: Rounded? = none,
+  required: Rounded? = none,
+  spare: Rounded? = none,
+  headroom_percent: Rounded? = none,
+}
+
+fn DemandRow.cell(self, column: ReportColumn) -> Text {
+  match column {
+    :demand => @check.demand
+    :basis => basis(@check)
+    :corrected => figure_text(@corrected)
+    :capacity => figure_text(@capacity)
+    :required => figure_text(@required)
+    :spare => figure_text(@spare)
+    :headroom => @headroom_percent.map(percent => "{percent}%") else "-"
+    :running => "{@installed - Int(@check.has_one_unit_out)} of {@installed}"
+  }
+}
+
+fn figure_text(figure: Rounded?) -> Text { figure.map(shown => "{shown}") else "-" }
+
+fn row_of(check: Check, installed: Units, places: Places) -> DemandRow {
   proved require has_a_decimal_side(check)
-  claim result.size == 7 and result[0] == check.demand
+  claim result.cell(:demand) == check.demand
 
   // What's required is never understated, nor a limit overstated, even where the size was
   // disqualified. It then comes to no figure.
   claim if check.outcome is :disqualified(_) {
     match check.limit {
-      none => reads_as_ceiling(result[4], check.required, places)
-      some(most) => reads_as_floor(result[3], Exact.of(most), places) and result[4] == "-"
+      none => reads_as_ceiling(result.cell(:required), check.required, places)
+      some(most) => reads_as_floor(result.cell(:capacity), Exact.of(most), places)
+        and result.cell(:required) == "-"
     }
   }
 
   claim if check.outcome is :rated(rating) {
     written = Figures.for_report(check, places).places()
     match check.limit {
-      none => reads_as_floor(result[2], rating.corrected, written)
-      some(_) => reads_as_ceiling(result[2], rating.corrected, written)
+      none => reads_as_floor(result.cell(:corrected), rating.corrected, written)
+      some(_) => reads_as_ceiling(result.cell(:corrected), rating.corrected, written)
     }
   }
 
   claim if check.outcome is :rated(rating) {
     written = Figures.for_report(check, places).places()
-    reads_as_floor(result[3], rating.capacity, written)
-      and reads_as_ceiling(result[4], check.required, written)
+    reads_as_floor(result.cell(:capacity), rating.capacity, written)
+      and reads_as_ceiling(result.cell(:required), check.required, written)
       and check.spare() is some(spare)
-      and reads_as_floor(result[5], spare, written)
+      and reads_as_floor(result.cell(:spare), spare, written)
   }
 
   // The capacity reads as at least what's required exactly when the demand is met.
   claim if check.outcome is :rated(_) {
     written = Figures.for_report(check, places).places()
-    steps_in(result[3], written) is some(capacity)
-      and steps_in(result[4], written) is some(required)
+    steps_in(result.cell(:capacity), written) is some(capacity)
+      and steps_in(result.cell(:required), written) is some(required)
       and (capacity >= required) == check.passes()
   }
 
   claim if check.headroom_percent() is some(headroom) {
-    result[6].ends_with("%")
-      and reads_as_floor(result[6].bytes[..result[6].size - 1], headroom, places)
+    text = result.cell(:headroom)
+    text.ends_with("%") and reads_as_floor(text.bytes[..text.size - 1], headroom, places)
   }
 
-  match check.outcome {
-    :disqualified(_) => match check.limit {
-      none => [check.demand, basis(check), "-", "-", "{check.required.round_up(places)}", "-", "-"]
-      some(most) => [
-        check.demand,
-        basis(check),
-        "-",
-        "{Exact.of(most).round_down(places)}",
-        "-",
-        "-",
-        "-",
-      ]
-    }
-    :rated(_) => {
-      shown = Figures.for_report(check, places)
-      [
-        check.demand,
-        basis(check),
-        "{shown.corrected}",
-        "{shown.capacity}",
-        "{shown.required}",
-        "{shown.spare}",
-        shown.headroom_percent.map(percent => "{percent}%") else "-",
-      ]
+  // A size that was disqualified shows only the side that the caller gave.
+  if check.outcome is :disqualified(_) {
+    return match check.limit {
+      none => DemandRow { check, installed, required: check.required.round_up(places) }
+      some(most) => DemandRow { check, installed, capacity: Exact.of(most).round_down(places) }
     }
   }
+
+  Figures { corrected, capacity, required, spare, headroom_percent } =
+    Figures.for_report(check, places)
+  DemandRow { check, installed, corrected, capacity, required, spare, headroom_percent }
 }
 
 // A disqualification gives no figures, so it doesn't say how many units they're for.

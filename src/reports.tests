@@ -61,7 +61,7 @@ test "a report says when nothing is adequate" {
 }
 
 test "what a disqualified size would have needed is rounded up" {
-  expect row_of(pumps(15.000001).rejected[each(0, 1, 2)].checks[0], 1)[4] == "16.6"
+  expect row_of(pumps(15.000001).rejected[each(0, 1, 2)].checks[0], 1, 1).cell(:required) == "16.6"
 }
 
 test "a report's reasons and rows both round against the option" {
