@@ -115,16 +115,13 @@ internal fn Figures.for_report(check: Check, places: Places) -> Figures {
   while shown.looks_short() and check.passes() {
     decreases required_places - shown.places()
 
+    // The check's decimal side is what ends this.
     if check.outcome is :rated(rating) {
-      if check.limit is none {
-        proof enough_places_keep_order(
-          check.required, rating.capacity, shown.required, shown.capacity,
-        )
-      } else {
-        proof enough_places_keep_limit(
-          check.required, rating.capacity, shown.required, shown.capacity,
-        )
-      }
+      spec given = if check.limit is none { check.required } else { rating.capacity }
+      spec enough = if check.limit is none { required_places } else { limit_places }
+      proof enough_places_keep_order(
+        check.required, given, rating.capacity, enough, shown.required, shown.capacity,
+      )
     }
 
     shown = rated_figures(check, shown.places() + 1)
@@ -148,42 +145,33 @@ fn Figures.looks_short(self) -> Bool {
   @capacity.steps.compare(@required.steps) < 0
 }
 
-// Once there are enough places to write `low` exactly, rounding can't put it above `high`.
-proof fn enough_places_keep_order(low: Exact, high: Exact, ceiling: Rounded, floor: Rounded) {
+// If a decimal lies from `low` to `high`, then once there are enough places to write it exactly,
+// rounding can't put `low` above `high`. Either end may never have enough, as with 10 / 3.
+proof fn enough_places_keep_order(
+  low: Exact,
+  between: Exact,
+  high: Exact,
+  enough: Int,
+  ceiling: Rounded,
+  floor: Rounded,
+) {
   require ceiling.is_ceiling_of(low), floor.is_floor_of(high), floor.places == ceiling.places
-  require low.bottom() == big.power(10, required_places), not high.is_below(low)
-  claim if floor.places >= required_places { ceiling.steps.value() <= floor.steps.value() }
+  require enough >= 0, between.bottom() == big.power(10, enough)
+  require not between.is_below(low), not high.is_below(between)
+  claim if floor.places >= enough { ceiling.steps.value() <= floor.steps.value() }
 
-  if floor.places < required_places { return }
-  extra = big.power(10, floor.places - required_places)
-  big.exponents_add(10, required_places, floor.places - required_places)
-  steps = low.top() * extra
+  if floor.places < enough { return }
+  extra = big.power(10, floor.places - enough)
+  big.exponents_add(10, enough, floor.places - enough)
+  steps = between.top() * extra
 
-  // ceiling <= low
+  // low <= between, and so ceiling <= between.
+  mul_monotonic(low.top() * between.bottom(), between.top() * low.bottom(), extra)
   scaling_keeps_order(ceiling.steps.value() - 1, steps, low.bottom())
 
-  // low <= high, and so low <= floor.
-  mul_monotonic(low.top() * high.bottom(), high.top() * low.bottom(), extra)
-}
-
-// The same is true once there are enough to write `high` exactly. What an option comes to, such as
-// 10 / 3, may never have enough.
-proof fn enough_places_keep_limit(low: Exact, high: Exact, ceiling: Rounded, floor: Rounded) {
-  require ceiling.is_ceiling_of(low), floor.is_floor_of(high), floor.places == ceiling.places
-  require high.bottom() == big.power(10, limit_places), not high.is_below(low)
-  claim if floor.places >= limit_places { ceiling.steps.value() <= floor.steps.value() }
-
-  if floor.places < limit_places { return }
-  extra = big.power(10, floor.places - limit_places)
-  big.exponents_add(10, limit_places, floor.places - limit_places)
-  steps = high.top() * extra
-
-  // high <= floor
+  // between <= high, and so between <= floor.
+  mul_monotonic(between.top() * high.bottom(), high.top() * between.bottom(), extra)
   scaling_keeps_order(steps, floor.steps.value() + 1, high.bottom())
-
-  // low <= high, and so ceiling <= high.
-  mul_monotonic(low.top() * high.bottom(), high.top() * low.bottom(), extra)
-  scaling_keeps_order(ceiling.steps.value() - 1, steps, low.bottom())
 }
 
 proof fn rounding_keeps_order(low: Exact, high: Exact, floor: Rounded, ceiling: Rounded) {
