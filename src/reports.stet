@@ -119,7 +119,7 @@ fn DemandRow.cell(self, column: ReportColumn) -> Text {
   }
 }
 
-fn figure_text(figure: Rounded?) -> Text { figure.map(shown => "{shown}") else "-" }
+fn figure_text(figure: Rounded?) -> Text { figure.map(shown => shown.text()) else "-" }
 
 fn row_of(check: Check, installed: Units, places: Places) -> DemandRow {
   proved require has_a_decimal_side(check)
