@@ -18,7 +18,6 @@ A limit is a kind of demand, so a rule about demands covers limits too.
 
 ## Other rules
 These are the ones that neither SPEC.md nor README.md gives.
-- Headroom is what's spare as a percentage of what's required, margin included.
 - A factor may be 0, or above 1.
 - A size that lacks a demanded rating is disqualified, even by a demand of zero.
 - A table that corrects no demanded rating isn't looked up.
